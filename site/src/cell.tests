@@ -1,0 +1,46 @@
+fn soaked(exposure: Silver) -> Cell {
+  var cell = Cell()
+  cell.expose(exposure)
+  cell.pour(:developer, 250_000)
+  cell.soak(0)
+  cell
+}
+
+// There are 60 steps in a second.
+fn after(take cell: Cell, seconds: Int, stirring: Share) -> Cell {
+  for _ in 0..seconds * 60 {
+    cell.soak(stirring)
+    cell.develop(stirring)
+  }
+
+  cell
+}
+
+test "dry paper drinks one film's worth from the bath" {
+  cell = soaked(0)
+  expect cell.film == Developer { fresh: film_volume }
+  expect cell.bath == Developer { fresh: 250_000 - film_volume }
+}
+
+test "a still cell starves at gray, under a bath that's still fresh" {
+  cell = after(soaked(full_exposure), 60, 0)
+  expect cell.silver == film_volume
+  expect cell.film.fresh == 0 and cell.bath.spent == 0
+}
+
+test "a stirred cell gets as dark as its exposure" (exposure: Silver) {
+  expect after(soaked(exposure), 60, 100).silver == exposure
+}
+
+test "the picture hides for the first second, and is well under way after five" {
+  expect after(soaked(full_exposure), 1, 0).silver < full_exposure / 20
+  expect after(soaked(full_exposure), 5, 0).silver > full_exposure / 5
+}
+
+test "one drop of stop bath freezes a cell, however much developer follows" {
+  var cell = after(soaked(full_exposure), 3, 0)
+  frozen_at = cell.silver
+  cell.pour(:stop_bath, 1)
+  cell.pour(:developer, capacity)
+  expect after(cell, 10, whole).silver == frozen_at > 0
+}
