@@ -135,3 +135,23 @@ fn Cell.pace(self, stirring: Share) -> i32 {
   eagerness = min(1 + @silver * 200 / max(@exposure, 1), 64) + stirring / 16
   max(@exposure - @silver, 0) * strength / 256 * eagerness / 8192 + 1
 }
+
+// ## Trading
+
+// How much of each liquid changes hands. An amount is negative if it goes the other way.
+pub data Parcel {
+  bath_fresh: i32 = 0,
+  bath_spent: i32 = 0,
+  film_fresh: i32 = 0,
+  film_spent: i32 = 0,
+  stop: i32 = 0,
+}
+
+pub inline fn Cell.receive(edit self, parcel: Parcel) {
+  @bath.fresh += parcel.bath_fresh
+  @bath.spent += parcel.bath_spent
+  @film.fresh += parcel.film_fresh
+  @film.spent += parcel.film_spent
+  @stop += parcel.stop
+  @is_stopped = @is_stopped or @stop > 0
+}

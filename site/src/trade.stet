@@ -1,0 +1,114 @@
+// How neighboring cells trade liquid. Both cells on an edge work out the same parcel for it, and
+// one adds what the other subtracts, so every cell can be updated at once without a drop being
+// lost.
+import graphics { Grid }
+import ./cell { Amount, Cell, Parcel, Share, capacity, follows, whole }
+
+part trade_proof
+
+// A cell has four edges, so no more than a quarter of it may leave by each.
+pub const top_speed = whole / 4
+
+// The share of a cell's bath that crosses an edge in one trade.
+pub type Speed = i32 where -top_speed <= it <= top_speed
+
+// The flow across a cell's right and bottom edges, and how hard its film is being stirred.
+pub data Current { right: Speed = 0, down: Speed = 0, stirring: Share = 0 }
+
+// These shares cross every edge in both directions, even when nothing flows. The film's is what
+// draws halos. Acid spreads faster than developer does.
+const bath_mixing = 60
+const film_mixing = 260
+const stop_mixing = 500
+
+// The bath drags the film along, this many times slower than itself.
+const film_lag = 16
+
+// The amount that goes from `here` to `there`.
+fn transfer(here: Amount, there: Amount, speed: Speed, mixing: Speed) -> i32 {
+  claim -there <= 4 * result <= here
+  claim here - capacity <= 4 * result <= capacity - there
+
+  carried = (if speed > 0 { here } else { there }) * speed
+  wanted = (carried + (here - there) * mixing) / whole
+  wanted.clamp(-min(there, capacity - here) / 4, min(here, capacity - there) / 4)
+}
+
+fn parcel(here: Cell, there: Cell, speed: Speed) -> Parcel {
+  Parcel {
+    bath_fresh: transfer(here.bath.fresh, there.bath.fresh, speed, bath_mixing),
+    bath_spent: transfer(here.bath.spent, there.bath.spent, speed, bath_mixing),
+    film_fresh: transfer(here.film.fresh, there.film.fresh, speed / film_lag, film_mixing),
+    film_spent: transfer(here.film.spent, there.film.spent, speed / film_lag, film_mixing),
+    stop: transfer(here.stop, there.stop, speed, stop_mixing),
+  }
+}
+
+// What cell number `at` sends to its right. Nothing passes through the tray's walls.
+fn sent_right(cells: [Cell], currents: [Current], width: Size, at: Int) -> Parcel {
+  require currents.size == cells.size and width > 0
+
+  if at < 0 or at >= cells.size - 1 or at % width == width - 1 { return Parcel {} }
+  parcel(cells[at], cells[at + 1], currents[at].right)
+}
+
+fn sent_down(cells: [Cell], currents: [Current], width: Size, at: Int) -> Parcel {
+  require currents.size == cells.size
+
+  if at < 0 or at >= cells.size - width { return Parcel {} }
+  parcel(cells[at], cells[at + width], currents[at].down)
+}
+
+// Cell number `at`, after it has traded with its four neighbors.
+fn traded(cells: [Cell], currents: [Current], width: Size, at: Size) -> Cell {
+  require at < cells.size == currents.size and width > 0
+
+  left = sent_right(cells, currents, width, at - 1)
+  above = sent_down(cells, currents, width, at - width)
+  right = sent_right(cells, currents, width, at)
+  below = sent_down(cells, currents, width, at)
+  var cell = cells[at]
+  cell.receive(Parcel {
+    bath_fresh: left.bath_fresh + above.bath_fresh - right.bath_fresh - below.bath_fresh,
+    bath_spent: left.bath_spent + above.bath_spent - right.bath_spent - below.bath_spent,
+    film_fresh: left.film_fresh + above.film_fresh - right.film_fresh - below.film_fresh,
+    film_spent: left.film_spent + above.film_spent - right.film_spent - below.film_spent,
+    stop: left.stop + above.stop - right.stop - below.stop,
+  })
+
+  cell
+}
+
+// Writes to `after` what `before` becomes in one round of trades.
+pub fn trade(before: Grid<Cell>, currents: Grid<Current>, edit after: Grid<Cell>) {
+  require before.cells.size == currents.cells.size == after.cells.size
+
+  spec cells = before.cells.items()
+  claim after.width == old after.width and after.height == old after.height
+  claim every kind: Liquid { total(after.cells.items(), kind) == total(cells, kind) }
+  claim every at, cell in after.cells.items() {
+    cell.silver == cells[at].silver
+      and cell.exposure == cells[at].exposure
+      and follows(cells[at], cell)
+  }
+
+  after.cells.each((at, edit cell) => {
+    cell = traded(before.cells.items(), currents.cells.items(), before.width, at)
+  })
+
+  prove every kind: Liquid { total(after.cells.items(), kind) == total(cells, kind) } by {
+    conserves(cells, currents.cells.items(), before.width, after.cells.items(), kind)
+  }
+}
+
+pub type Liquid = fresh | spent | stop
+
+pub spec fn held(cell: Cell, kind: Liquid) -> Int {
+  match kind {
+    :fresh => cell.bath.fresh + cell.film.fresh
+    :spent => cell.bath.spent + cell.film.spent
+    :stop => cell.stop
+  }
+}
+
+pub spec fn total(cells: [Cell], kind: Liquid) -> Int { cells.sum(cell => held(cell, kind)) }
