@@ -1,0 +1,91 @@
+// The whole tray. Other modules can only change it through these methods, so the rules here hold
+// whatever currents, light or pouring they ask for.
+import graphics { Extent, Grid }
+import ./cell { Amount, Cell, Chemical, Silver, follows }
+import ./trade { Current, Liquid, held, total, trade }
+
+// Each round of trades works out the new cells from the old, so the two grids take turns.
+pub type Tray { pub readonly grid: Grid<Cell>, spare: Grid<Cell> }
+  where grid.width == spare.width and grid.height == spare.height
+  // The tray always holds exactly one unit of spent developer for each unit of dark silver.
+  claim every method {
+    if is_balanced((old self).grid.cells.items()) { is_balanced(@grid.cells.items()) }
+  }
+  // No cell ever fades, and none that has been stopped ever changes its shade.
+  claim every method {
+    all_follow((old self).grid.cells.items(), @grid.cells.items())
+  }
+  // Only pouring adds developer, and all of it is either still fresh or has darkened silver.
+  claim every method except [pour] {
+    developer_in(@grid.cells.items()) == developer_in((old self).grid.cells.items())
+  }
+
+spec fn silver_in(cells: [Cell]) -> Int { cells.sum(cell => cell.silver) }
+spec fn developer_in(cells: [Cell]) -> Int { total(cells, :fresh) + silver_in(cells) }
+
+spec fn is_balanced(cells: [Cell]) -> Bool { total(cells, :spent) == silver_in(cells) }
+
+spec fn all_follow(before: [Cell], after: [Cell]) -> Bool {
+  after.size == before.size and every at, cell in after { follows(before[at], cell) }
+}
+
+pub fn Tray.new(width: Extent, height: Extent) -> Tray {
+  claim developer_in(result.grid.cells.items()) == 0 and is_balanced(result.grid.cells.items())
+
+  dry = Grid.filled(width, height, Cell())
+  Tray { grid: dry, spare: dry }
+}
+
+pub fn Tray.expose(edit self, light: Grid<Silver>) {
+  @grid.update((x, y, edit cell) => cell.expose(light.at(x, y)))
+}
+
+// A stream from a jug, in cells. `amount` is what lands at its middle, and less does near its rim.
+pub data Stream { chemical: Chemical, x: Place, y: Place, radius: Radius, amount: Amount }
+pub type Place = i32 where 0 <= it <= 16384
+pub type Radius = i32 where 1 <= it <= 32
+
+fn Stream.amount_at(self, x: Place, y: Place) -> Amount {
+  reach = @radius * @radius
+  distance = (x - @x) * (x - @x) + (y - @y) * (y - @y)
+  if distance >= reach { 0 } else { @amount * (reach - distance) / reach }
+}
+
+pub fn Tray.pour(edit self, stream: Stream) {
+  @grid.update((x, y, edit cell) => cell.pour(stream.chemical, stream.amount_at(i32(x), i32(y))))
+  proof cell_by_cell((old self).grid.cells.items(), @grid.cells.items(), :spent, -1)
+}
+
+pub fn Tray.flow(edit self, currents: Grid<Current>) {
+  require currents.cells.size == @grid.cells.size
+
+  trade(@grid, currents, edit @spare)
+  swap(edit @grid, edit @spare)
+}
+
+pub fn Tray.develop(edit self, currents: Grid<Current>) {
+  @grid.update((x, y, edit cell) => {
+    stirring = currents.at(x, y).stirring
+    cell.soak(stirring)
+    cell.develop(stirring)
+  })
+
+  proof cell_by_cell((old self).grid.cells.items(), @grid.cells.items(), :spent, -1)
+  proof cell_by_cell((old self).grid.cells.items(), @grid.cells.items(), :fresh, 1)
+}
+
+// If a liquid changes in step with the silver in each cell, then it does so in the whole tray.
+proof fn cell_by_cell(before: [Cell], after: [Cell], kind: Liquid, sign: Int) {
+  require before.size == after.size and (sign == 1 or sign == -1)
+  require every at, cell in after {
+    held(cell, kind) + sign * cell.silver == held(before[at], kind) + sign * before[at].silver
+  }
+
+  claim total(after, kind) + sign * silver_in(after)
+    == total(before, kind) + sign * silver_in(before)
+
+  prove every done in 0..after.size + 1 {
+    total(after[..done], kind) + sign * silver_in(after[..done])
+      == total(before[..done], kind) + sign * silver_in(before[..done])
+  }
+}
