@@ -1,0 +1,24 @@
+// The tray and its currents, stepped together.
+import graphics { Extent }
+import shading { Vec2 }
+import ./currents { Currents }
+import ./tray { Tray }
+
+pub const steps_per_second = 60
+const rounds_per_step = 4
+
+pub type Basin { pub tray: Tray, pub readonly currents: Currents }
+
+pub fn Basin.new(width: Extent, height: Extent) -> Basin {
+  Basin { tray: Tray(width, height), currents: Currents(width, height) }
+}
+
+pub fn Basin.step(edit self, tilt: Vec2) {
+  @currents.carry(rounds_per_step)
+  for _ in 0..rounds_per_step {
+    @currents.accelerate(@tray.grid, tilt)
+    @tray.flow(@currents.proposed)
+  }
+
+  @tray.develop(@currents.proposed)
+}

@@ -1,0 +1,59 @@
+import graphics { Grid }
+import shading { direction, vec2 }
+import ./cell { Silver, full_exposure }
+import ./tray { Stream }
+
+// These tests use a strip of tray, since their loops run on the CPU.
+const length = 72
+
+// A flooded strip, of which the first third was in shadow and the rest in full light.
+fn half_exposed() -> Basin {
+  var basin = Basin(length, 1), light = Grid.filled(length, 1, Silver(0))
+  light.update((x, _, edit dose) => {
+    dose = if x < 24 { 0 } else { full_exposure }
+  })
+
+  basin.tray.expose(light)
+  for x in 0..length {
+    basin.tray.pour(Stream { chemical: :developer, x: i32(x), y: 0, radius: 1, amount: 200_000 })
+  }
+
+  basin
+}
+
+fn Basin.run(edit self, seconds: Int, tilt: fn(F32) -> Vec2) {
+  for step in 0..seconds * steps_per_second { @step(tilt(F32(step) / steps_per_second)) }
+}
+
+fn Basin.percent_dark(self, x: Int) -> Int { Int(@tray.grid.at(x, 0).silver) * 100 / full_exposure }
+
+test "stillness leaves a dark halo along an edge, and starves the middle" {
+  var basin = half_exposed()
+  basin.run(15, _ => Vec2.zero())
+  expect basin.percent_dark(23) == 0
+  expect basin.percent_dark(24) > 70
+  expect basin.percent_dark(60) < 40
+}
+
+test "rocking develops an edge and the middle alike" {
+  var basin = half_exposed()
+
+  // A strip this short sloshes to and fro once a second.
+  basin.run(15, time => direction(time * 6.3) * vec2(1, 0))
+  expect basin.percent_dark(23) == 0
+  expect every x in 24..60 { basin.percent_dark(x) > 90 }
+}
+
+test "a puddle spreads until it's level" {
+  var basin = Basin(length, 1)
+  basin.tray.pour(Stream { chemical: :developer, x: 10, y: 0, radius: 16, amount: 900_000 })
+  basin.run(8, _ => Vec2.zero())
+  depths = basin.tray.grid.cells.items().map(each => each.depth())
+  expect depths.all(depth => (depth - depths[0]).abs() < depths[0] / 50)
+}
+
+test "liquid runs to the low end of a tilted tray" {
+  var basin = half_exposed()
+  basin.run(5, _ => vec2(1, 0))
+  expect basin.tray.grid.at(length - 1, 0).depth() > basin.tray.grid.at(0, 0).depth() + 40_000
+}
