@@ -20,5 +20,6 @@ pub fn Basin.step(edit self, tilt: Vec2) {
     @tray.flow(@currents.proposed)
   }
 
-  @tray.develop(@currents.proposed)
+  @currents.stir()
+  @tray.develop(@currents.stirring)
 }

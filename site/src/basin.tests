@@ -38,10 +38,10 @@ test "stillness leaves a dark halo along an edge, and starves the middle" {
 test "rocking develops an edge and the middle alike" {
   var basin = half_exposed()
 
-  // A strip this short sloshes to and fro once a second.
-  basin.run(15, time => direction(time * 6.3) * vec2(1, 0))
+  // A strip this short sloshes to and fro every 1.2 seconds, and the rocking keeps time with it.
+  basin.run(15, time => direction(time * 5.3) * vec2(1, 0))
   expect basin.percent_dark(23) == 0
-  expect every x in 24..60 { basin.percent_dark(x) > 90 }
+  expect every x in 24..length - 1 { basin.percent_dark(x) > 90 }
 }
 
 test "a puddle spreads until it's level" {

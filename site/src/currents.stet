@@ -2,7 +2,7 @@
 // tray that moves the liquid, so no rounding error here can break the tray's rules.
 import graphics { Extent, Grid }
 import shading { Vec2, smoothstep, vec2 }
-import ./cell { Cell, whole }
+import ./cell { Cell, Share, whole }
 import ./layout { center_of_cell }
 import ./trade { Current, top_speed }
 
@@ -10,9 +10,10 @@ import ./trade { Current, top_speed }
 pub const usual_depth: F32 = 200_000
 
 // Speeds are in cells for each round of trades. Waves travel at the square root of gravity.
-const gravity: F32 = 0.36
+const gravity: F32 = 0.26
 const steepest_slope: F32 = 0.0036
 const fastest: F32 = 0.24
+const viscosity: F32 = 0.3
 
 // The share of a cell's film that a brisk current swaps for bath in one step.
 const brisk_stirring: F32 = 0.018
@@ -22,11 +23,17 @@ pub type Currents {
   pub readonly velocities: Grid<Vec2>,
   spare: Grid<Vec2>,
   pub readonly proposed: Grid<Current>,
+  pub readonly stirring: Grid<Share>,
 }
 
 pub fn Currents.new(width: Extent, height: Extent) -> Currents {
   still = Grid.filled(width, height, Vec2.zero())
-  Currents { velocities: still, spare: still, proposed: Grid.filled(width, height, Current {}) }
+  Currents {
+    velocities: still,
+    spare: still,
+    proposed: Grid.filled(width, height, Current {}),
+    stirring: Grid.filled(width, height, Share(0)),
+  }
 }
 
 // `tilt` points downhill, and is at most 1.0 long.
@@ -54,10 +61,25 @@ pub fn Currents.carry(edit self, rounds: F32) {
   size = vec2(F32(@velocities.width), F32(@velocities.height))
   @spare.update((x, y, edit velocity) => {
     upstream = center_of_cell(x, y) - @velocities.at(x, y) * rounds
-    velocity = @velocities.sample(upstream / size, (a, b, t) => a.mix(b, t))
+    carried = @velocities.sample(upstream / size, (a, b, t) => a.mix(b, t))
+    around = @velocities.at(x - 1, y)
+      + @velocities.at(x + 1, y)
+      + @velocities.at(x, y - 1)
+      + @velocities.at(x, y + 1)
+    velocity = carried.mix(around / 4, viscosity)
   })
 
   swap(edit @velocities, edit @spare)
+}
+
+// Near a wall the liquid rises and falls more than it flows, and that stirs the film too.
+pub fn Currents.stir(edit self) {
+  @stirring.update((x, y, edit share) => {
+    velocity = @velocities.at(x, y)
+    outflow = velocity.x - @velocities.at(x - 1, y).x + velocity.y - @velocities.at(x, y - 1).y
+    liveliness = smoothstep(0.03, 0.09, velocity.length() + outflow.abs() * 35)
+    share = i32((liveliness * brisk_stirring * whole).to_int_clamped(0, whole))
+  })
 }
 
 pub inline fn depth_at(cells: Grid<Cell>, x: Int, y: Int) -> F32 {
@@ -75,10 +97,8 @@ fn pushed(speed: F32, before: F32, beyond: F32, downhill: F32) -> F32 {
 }
 
 fn proposal(velocity: Vec2) -> Current {
-  stirring = smoothstep(0.025, 0.09, velocity.length()) * brisk_stirring
   Current {
     right: i32((velocity.x * whole).to_int_clamped(-top_speed, top_speed)),
     down: i32((velocity.y * whole).to_int_clamped(-top_speed, top_speed)),
-    stirring: i32((stirring * whole).to_int_clamped(0, whole)),
   }
 }

@@ -1,6 +1,6 @@
 // Where things are. Places are measured in cells from the tray's top left corner, with y running
 // down.
-import shading { Vec2, vec2 }
+import shading { Camera2d, Vec2, vec2 }
 
 pub const columns = 288
 pub const rows = 216
@@ -12,3 +12,25 @@ pub const paper_size: Vec2 = vec2(240, 176)
 pub const paper_corner: Vec2 = tray_center - paper_size / 2
 
 pub fn center_of_cell(x: Int, y: Int) -> Vec2 { vec2(F32(x), F32(y)) + 0.5 }
+
+// The tray's sloping wall and its lip reach this far beyond its floor.
+pub const rim_width: F32 = 14
+
+// The signed distance to a box with rounded corners, which is negative inside it.
+pub fn box_distance(from_center: Vec2, size: Vec2, rounding: F32) -> F32 {
+  beyond = from_center.abs() - size / 2 + rounding
+  beyond.max(Vec2.zero()).length() + min(max(beyond.x, beyond.y), 0) - rounding
+}
+
+// A rectangle of the window, in the page's pixels.
+pub data Area { corner: Vec2, size: Vec2 }
+
+// The camera for a canvas of this size, such that the tray just fits in `stage`.
+pub fn camera_for(canvas_size: Vec2, stage: Area) -> Camera2d {
+  needed = (tray_size + rim_width * 2 + 6) / stage.size.max(vec2(1, 1))
+  cells_per_pixel = max(needed.x, needed.y)
+  Camera2d {
+    top_left: tray_center - (stage.corner + stage.size / 2) * cells_per_pixel,
+    size: canvas_size * cells_per_pixel,
+  }
+}

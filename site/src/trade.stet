@@ -2,7 +2,7 @@
 // one adds what the other subtracts, so every cell can be updated at once without a drop being
 // lost.
 import graphics { Grid }
-import ./cell { Amount, Cell, Parcel, Share, capacity, follows, whole }
+import ./cell { Amount, Cell, Parcel, capacity, follows, whole }
 
 part trade_proof
 
@@ -12,14 +12,14 @@ pub const top_speed = whole / 4
 // The share of a cell's bath that crosses an edge in one trade.
 pub type Speed = i32 where -top_speed <= it <= top_speed
 
-// The flow across a cell's right and bottom edges, and how hard its film is being stirred.
-pub data Current { right: Speed = 0, down: Speed = 0, stirring: Share = 0 }
+// The flow across a cell's right and bottom edges.
+pub data Current { right: Speed = 0, down: Speed = 0 }
 
 // These shares cross every edge in both directions, even when nothing flows. The film's is what
 // draws halos. Acid spreads faster than developer does.
 const bath_mixing = 60
 const film_mixing = 260
-const stop_mixing = 500
+const stop_mixing = 200
 
 // The bath drags the film along, this many times slower than itself.
 const film_lag = 16
@@ -44,30 +44,26 @@ fn parcel(here: Cell, there: Cell, speed: Speed) -> Parcel {
   }
 }
 
-// What cell number `at` sends to its right. Nothing passes through the tray's walls.
-fn sent_right(cells: [Cell], currents: [Current], width: Size, at: Int) -> Parcel {
-  require currents.size == cells.size and width > 0
-
-  if at < 0 or at >= cells.size - 1 or at % width == width - 1 { return Parcel {} }
-  parcel(cells[at], cells[at + 1], currents[at].right)
-}
-
-fn sent_down(cells: [Cell], currents: [Current], width: Size, at: Int) -> Parcel {
-  require currents.size == cells.size
-
-  if at < 0 or at >= cells.size - width { return Parcel {} }
-  parcel(cells[at], cells[at + width], currents[at].down)
-}
-
 // Cell number `at`, after it has traded with its four neighbors.
 fn traded(cells: [Cell], currents: [Current], width: Size, at: Size) -> Cell {
   require at < cells.size == currents.size and width > 0
 
-  left = sent_right(cells, currents, width, at - 1)
-  above = sent_down(cells, currents, width, at - width)
-  right = sent_right(cells, currents, width, at)
-  below = sent_down(cells, currents, width, at)
   var cell = cells[at]
+  (column, current) = (at % width, currents[at])
+
+  // Nothing passes through the tray's walls.
+  var left = Parcel {}, above = Parcel {}, right = Parcel {}, below = Parcel {}
+  if column > 0 { left = parcel(cells[at - 1], cell, currents[at - 1].right) }
+  if at >= width {
+    above = parcel(cells[at - width], cell, currents[at - width].down)
+  }
+
+  if column + 1 < width and at + 1 < cells.size {
+    right = parcel(cell, cells[at + 1], current.right)
+  }
+
+  if at + width < cells.size { below = parcel(cell, cells[at + width], current.down) }
+
   cell.receive(Parcel {
     bath_fresh: left.bath_fresh + above.bath_fresh - right.bath_fresh - below.bath_fresh,
     bath_spent: left.bath_spent + above.bath_spent - right.bath_spent - below.bath_spent,

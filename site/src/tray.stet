@@ -1,7 +1,7 @@
 // The whole tray. Other modules can only change it through these methods, so the rules here hold
 // whatever currents, light or pouring they ask for.
 import graphics { Extent, Grid }
-import ./cell { Amount, Cell, Chemical, Silver, follows }
+import ./cell { Amount, Cell, Chemical, Share, Silver, follows }
 import ./trade { Current, Liquid, held, total, trade }
 
 // Each round of trades works out the new cells from the old, so the two grids take turns.
@@ -38,6 +38,7 @@ pub fn Tray.new(width: Extent, height: Extent) -> Tray {
 
 pub fn Tray.expose(edit self, light: Grid<Silver>) {
   @grid.update((x, y, edit cell) => cell.expose(light.at(x, y)))
+  proof cell_by_cell((old self).grid.cells.items(), @grid.cells.items(), :spent, -1)
 }
 
 // A stream from a jug, in cells. `amount` is what lands at its middle, and less does near its rim.
@@ -63,11 +64,10 @@ pub fn Tray.flow(edit self, currents: Grid<Current>) {
   swap(edit @grid, edit @spare)
 }
 
-pub fn Tray.develop(edit self, currents: Grid<Current>) {
+pub fn Tray.develop(edit self, stirring: Grid<Share>) {
   @grid.update((x, y, edit cell) => {
-    stirring = currents.at(x, y).stirring
-    cell.soak(stirring)
-    cell.develop(stirring)
+    cell.soak(stirring.at(x, y))
+    cell.develop(stirring.at(x, y))
   })
 
   proof cell_by_cell((old self).grid.cells.items(), @grid.cells.items(), :spent, -1)

@@ -1,0 +1,52 @@
+import test_tabs { BrowserTab, TestColor, css, open_blank_tab, wait }
+
+with test_tabs
+
+// The tests' GPU is drawn in software, so they only draw when they're about to look.
+fn open_darkroom() -> BrowserTab {
+  tab = open_blank_tab()
+  tab.add_gpu()
+  tab.resize(1000, 680)
+  tab.visit("/")
+  tab.set_gpu_drawing(false)
+  tab
+}
+
+fn look(tab: BrowserTab) {
+  tab.set_gpu_drawing(true)
+  wait(40ms)
+  tab.set_gpu_drawing(false)
+}
+
+// Where a cell is in the window. The stage holds 322 cells by 250, around the cell at (144, 108).
+fn in_window(tab: BrowserTab, x: F64, y: F64) -> (F64, F64) {
+  stage = tab.bounding_box(css("#stage"))
+  scale = min(stage.width / 322.0, stage.height / 250.0)
+  (
+    stage.x + stage.width / 2.0 + (x - 144.0) * scale,
+    stage.y + stage.height / 2.0 + (y - 108.0) * scale,
+  )
+}
+
+fn color(tab: BrowserTab, x: F64, y: F64) -> TestColor {
+  (left, top) = in_window(tab, x, y)
+  tab.color_at(css("#bench"), left, top)
+}
+
+fn is_paper(seen: TestColor) -> Bool { seen.r > 180 and seen.g > 110 and seen.b < seen.g }
+fn is_tray(seen: TestColor) -> Bool { seen.r > 80 and seen.g < 60 }
+
+test "paper lies in a red tray on a dark bench" {
+  set_time_limit(2m)
+  tab = open_darkroom()
+  look(tab)
+  expect is_paper(color(tab, 26.0, 22.0)) and is_paper(color(tab, 262.0, 194.0))
+  expect is_tray(color(tab, 22.0, 108.0)) and is_tray(color(tab, 144.0, 199.0))
+  expect color(tab, -17.0, 108.0).r < 80
+}
+
+test "a browser without WebGPU is told so" {
+  tab = open_blank_tab()
+  tab.visit("/")
+  expect tab.is_visible("This page needs a browser that has WebGPU.")
+}

@@ -1,0 +1,60 @@
+// The page's state. It finds a GPU, and then steps the world and draws it on each frame.
+import browser
+import gpu
+import graphics
+import page
+import shading { Camera2d, vec2 }
+import ./basin { steps_per_second }
+import ./layout { Area }
+import ./world { World }
+
+const step_milliseconds = 1000.0 / F64(steps_per_second)
+
+pub var has_gpu: Bool? = none
+var screen: HTMLCanvasElement? = none
+
+pub fn draw_on(canvas: HTMLCanvasElement) { @screen = canvas }
+
+// A browser may take its GPU away, as after a long sleep, and then have none for a while.
+task find_gpu {
+  loop {
+    @has_gpu = await gpu.start()
+    if @has_gpu == true {
+      await gpu.lost()
+      @has_gpu = none
+    }
+
+    await sleep(2s)
+  }
+}
+
+task play {
+  run while @has_gpu == true and @screen is some(canvas)
+
+  var world = World()
+  var last_frame = await Window.next_frame(), unspent = step_milliseconds / 4.0
+  loop {
+    now = await Window.next_frame()
+
+    // Steps are all the same length. A hidden tab gets no frames, so the gap is limited.
+    unspent = min(unspent + now - last_frame, 4.25 * step_milliseconds)
+    last_frame = now
+    while unspent >= step_milliseconds {
+      world.step()
+      unspent -= step_milliseconds
+    }
+
+    graphics.resize_to_display(canvas)
+    world.draw(canvas, camera_of(canvas))
+  }
+}
+
+// The canvas fills the window, and the page's layout leaves a gap in the controls for the tray.
+fn camera_of(canvas: HTMLCanvasElement) -> Camera2d {
+  size = vec2(F32(canvas.client_width), F32(canvas.client_height))
+  gap = page.rect("#stage") else panic("the page has no stage")
+  layout.camera_for(size, Area {
+    corner: vec2(F32(gap.x), F32(gap.y)),
+    size: vec2(F32(gap.width), F32(gap.height)),
+  })
+}

@@ -1,0 +1,77 @@
+// How the liquid looks. Its cells are first copied to small textures, which a shader reads
+// smoothly.
+import graphics { Frame, Texture }
+import shading { Rgb, Rgba, Vec2, noise, rgb, rgba, sin, smoothstep, transparent, vec2 }
+import ./basin { Basin }
+import ./currents { depth_at }
+import ./layout { box_distance, center_of_cell, columns, rows, tray_size }
+import ./lighting { Lighting }
+
+// `bulge` is positive on a crest and negative in a trough.
+pub data Surface { depth: F32, slope: Vec2, bulge: F32 }
+
+pub fn render_surface(edit frame: Frame, basin: Basin, time: F32) -> Texture {
+  frame.render_to_texture(columns, rows, transparent, (edit pass) => {
+    pass.fill_with_alpha(:replace, pixel => surface_texel(basin, pixel.column(), pixel.row(), time))
+  })
+}
+
+fn surface_texel(basin: Basin, x: Int, y: Int, time: F32) -> Rgba {
+  depth = depth_at(basin.tray.grid, x, y)
+  choppiness =
+    smoothstep(0.01, 0.16, basin.currents.velocities.at(x, y).length()) * min(depth, 1) * 0.02
+  here = height_at(basin, x, y, choppiness, time)
+
+  // Looking two cells away leaves out the jitter between neighbors.
+  left = height_at(basin, x - 2, y, choppiness, time)
+  right = height_at(basin, x + 2, y, choppiness, time)
+  above = height_at(basin, x, y - 2, choppiness, time)
+  below = height_at(basin, x, y + 2, choppiness, time)
+  around = (left + right + above + below) / 4
+  rgba(depth * 0.2 + around * 0.8, (right - left) / 4, (below - above) / 4, here - around)
+}
+
+fn height_at(basin: Basin, x: Int, y: Int, choppiness: F32, time: F32) -> F32 {
+  depth_at(basin.tray.grid, x, y) + ripples(center_of_cell(x, y), time) * choppiness
+}
+
+// Moving liquid is ruffled by ripples that are too small to simulate. They're only for the eye.
+fn ripples(place: Vec2, time: F32) -> F32 {
+  bent = place + vec2(sin(place.y * 0.071 + time * 1.3), sin(place.x * 0.057 - time)) * 9
+  sin(bent.dot(vec2(0.21, 0.09)) - time * 5.1)
+    + sin(bent.dot(vec2(-0.13, 0.24)) - time * 5.9) * 0.8
+    + sin(bent.dot(vec2(-0.27, -0.25)) - time * 7.3) * 0.4
+}
+
+pub fn surface_at(texture: Texture, place: Vec2) -> Surface {
+  texel = texture.sample(place / tray_size)
+  Surface { depth: texel.r, slope: texel.gb(), bulge: texel.a }
+}
+
+pub fn Surface.wetness(self) -> F32 { smoothstep(0.004, 0.07, @depth) }
+
+// How far the liquid seems to shift what's under it.
+pub fn Surface.refraction(self) -> Vec2 { @slope * (55 / (1 + @slope.length() * 12)) }
+
+// How a lit color on the tray's floor looks from above the liquid.
+pub fn Surface.over(self, floor: Rgb, place: Vec2, lighting: Lighting) -> Rgb {
+  tint = rgb(0.9, 0.88, 0.8).mix(rgb(0.7, 0.66, 0.48), min(@depth * 0.4, 1))
+
+  // A crest is a lens, which gathers light on the floor below it.
+  caustic = 1 + soften(@bulge * 130) * 0.3
+  shading = 1 + soften(@slope.dot(vec2(8, 12))) * 0.35
+  floor * tint * (caustic * shading) + lighting.glint() * @reflection(place)
+}
+
+// Level liquid mirrors the safelight in one corner, where it doesn't hide the print. A slope
+// anywhere else can catch it too.
+fn Surface.reflection(self, place: Vec2) -> F32 {
+  mirrored = (place - vec2(26, 9)) * 0.5 - @slope * 2600
+  from_lamp = box_distance(mirrored, vec2(26, 9), 4)
+  smoothstep(1.5, -1.5, from_lamp) * 0.4
+    + 0.07 / (1 + max(from_lamp, 0) * 0.12).powi(2)
+    + min(@slope.length_squared() * 14, 0.06)
+}
+
+// Leaves a small number as it is, and keeps a large one between -1.0 and 1.0.
+fn soften(x: F32) -> F32 { x / (1 + x * x).sqrt() }
