@@ -11,7 +11,7 @@ main {
   position: fixed;
   inset: 0;
   display: grid;
-  grid-template: "header" auto "stage" minmax(0, 1fr) / minmax(0, 1fr);
+  grid-template: "header" auto "stage" minmax(0, 1fr) "footer" auto / minmax(0, 1fr);
   padding: 0.75rem 1rem;
   color: #f6dfc8;
 }
@@ -19,3 +19,4 @@ main {
 main > header { grid-area: header; position: relative; text-align: center; pointer-events: none; }
 h1 { margin: 0; font-size: 1.4rem; font-weight: 500; }
 #stage { grid-area: stage; pointer-events: none; }
+main > footer { grid-area: footer; position: relative; display: flex; flex-wrap: wrap; justify-content: center; gap: 0.4rem 1.5rem; }

@@ -1,5 +1,6 @@
 // The page: a canvas that fills the window, with the controls laid over it.
 import browser
+import ./controls { Controls }
 import ./darkroom
 
 view Page() {
@@ -9,6 +10,10 @@ view Page() {
       role="img"
       aria-label="A sheet of photographic paper in a developing tray, under an amber safelight."
       on.mount={darkroom.draw_on(element)}
+      on.pointerdown={if event.button == 0 { darkroom.send(:press(darkroom.place_of(event))) }}
+      on.pointermove={darkroom.send(:move(darkroom.place_of(event)))}
+      on.pointerup={darkroom.send(:release)}
+      on.pointercancel={darkroom.send(:release)}
     ></canvas>
     <header>
       <h1>"Rocking the Developing Tray"</h1>
@@ -17,5 +22,6 @@ view Page() {
       }
     </header>
     <div id="stage"></div>
+    <Controls/>
   </main>
 }

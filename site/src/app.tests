@@ -50,3 +50,31 @@ test "a browser without WebGPU is told so" {
   tab.visit("/")
   expect tab.is_visible("This page needs a browser that has WebGPU.")
 }
+
+// Draws the pointer through these cells with its button down, and leaves the button down.
+fn drag(tab: BrowserTab, path: [(F64, F64)]) {
+  for k, (x, y) in path {
+    (left, top) = in_window(tab, x, y)
+    tab.point_at(css("#bench"), left, top)
+    if k == 0 { tab.pointer_down() }
+    wait(50ms)
+  }
+}
+
+test "leaves and keys lie on the paper, and can be moved or cleared away" {
+  set_time_limit(2m)
+  tab = open_darkroom()
+  look(tab)
+  (maple, beech) = (color(tab, 67.0, 64.0), color(tab, 228.0, 148.0))
+  expect maple.r > maple.g * 2 and beech.g > beech.b * 2 and not is_paper(beech)
+  expect not is_paper(color(tab, 160.0, 166.0)) and is_paper(color(tab, 200.0, 105.0))
+
+  drag(tab, [(160.0, 166.0), (200.0, 105.0)])
+  tab.pointer_up()
+  look(tab)
+  expect is_paper(color(tab, 160.0, 166.0)) and not is_paper(color(tab, 200.0, 105.0))
+
+  tab.click("Clear")
+  look(tab)
+  expect is_paper(color(tab, 67.0, 64.0)) and is_paper(color(tab, 200.0, 105.0))
+}

@@ -3,17 +3,29 @@ import browser
 import gpu
 import graphics
 import page
-import shading { Camera2d, vec2 }
+import shading { Camera2d, Vec2, vec2 }
 import ./basin { steps_per_second }
 import ./layout { Area }
-import ./world { World }
+import ./world { Command, World }
 
 const step_milliseconds = 1000.0 / F64(steps_per_second)
 
 pub var has_gpu: Bool? = none
 var screen: HTMLCanvasElement? = none
+var inbox: List<Command> = []
 
 pub fn draw_on(canvas: HTMLCanvasElement) { @screen = canvas }
+
+// The world obeys on its next frame.
+pub fn send(command: Command) {
+  if @has_gpu == true { @inbox.push(command) }
+}
+
+// The place that a pointer on the canvas is over, in cells.
+pub fn place_of(event: PointerEvent) -> Vec2 {
+  camera = camera_of(vec2(F32(event.width), F32(event.height)))
+  camera.top_left + vec2(F32(event.x), F32(event.y)) * (camera.size.x / F32(max(event.width, 1.0)))
+}
 
 // A browser may take its GPU away, as after a long sleep, and then have none for a while.
 task find_gpu {
@@ -31,7 +43,7 @@ task find_gpu {
 task play {
   run while @has_gpu == true and @screen is some(canvas)
 
-  var world = World()
+  var world = World(Random.below(1_000_000))
   var last_frame = await Window.next_frame(), unspent = step_milliseconds / 4.0
   loop {
     now = await Window.next_frame()
@@ -39,19 +51,19 @@ task play {
     // Steps are all the same length. A hidden tab gets no frames, so the gap is limited.
     unspent = min(unspent + now - last_frame, 4.25 * step_milliseconds)
     last_frame = now
+    for command in replace(edit @inbox, []) { world.obey(command) }
     while unspent >= step_milliseconds {
       world.step()
       unspent -= step_milliseconds
     }
 
     graphics.resize_to_display(canvas)
-    world.draw(canvas, camera_of(canvas))
+    world.draw(canvas, camera_of(vec2(F32(canvas.client_width), F32(canvas.client_height))))
   }
 }
 
 // The canvas fills the window, and the page's layout leaves a gap in the controls for the tray.
-fn camera_of(canvas: HTMLCanvasElement) -> Camera2d {
-  size = vec2(F32(canvas.client_width), F32(canvas.client_height))
+fn camera_of(size: Vec2) -> Camera2d {
   gap = page.rect("#stage") else panic("the page has no stage")
   layout.camera_for(size, Area {
     corner: vec2(F32(gap.x), F32(gap.y)),
