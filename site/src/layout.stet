@@ -5,11 +5,16 @@ import shading { Camera2d, Vec2, vec2 }
 pub const columns = 288
 pub const rows = 216
 
-pub const tray_size: Vec2 = vec2(288, 216)
+pub const tray_size: Vec2 = vec2(columns, rows)
 pub const tray_center: Vec2 = tray_size / 2
 
-pub const paper_size: Vec2 = vec2(240, 176)
+pub const paper_columns = 240
+pub const paper_rows = 176
+pub const paper_size: Vec2 = vec2(paper_columns, paper_rows)
 pub const paper_corner: Vec2 = tray_center - paper_size / 2
+
+// The part of the paper that's inside its white border.
+pub const picture_size: Vec2 = paper_size - 12
 
 pub fn center_of_cell(x: Int, y: Int) -> Vec2 { vec2(F32(x), F32(y)) + 0.5 }
 
@@ -20,6 +25,12 @@ pub const rim_width: F32 = 14
 pub fn box_distance(from_center: Vec2, size: Vec2, rounding: F32) -> F32 {
   beyond = from_center.abs() - size / 2 + rounding
   beyond.max(Vec2.zero()).length() + min(max(beyond.x, beyond.y), 0) - rounding
+}
+
+// The distance to the nearest point of a line that has these two ends.
+pub fn line_distance(place: Vec2, from: Vec2, to: Vec2) -> F32 {
+  along = (place - from).dot(to - from) / max((to - from).length_squared(), 0.0001)
+  (place - from.mix(to, along.clamp(0, 1))).length()
 }
 
 // A rectangle of the window, in the page's pixels.

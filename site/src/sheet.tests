@@ -1,0 +1,48 @@
+import ./layout { columns, rows }
+import ./things { Kind }
+import ./tray { Tray }
+
+fn lying(kind: Kind, at: Vec2) -> Thing { Thing { kind, at, heading: vec2(1, 0), radius: 30 } }
+
+test "open paper gets all the light, but keys, ink and the border get none" {
+  var sheet = Sheet(1)
+  sheet.draw_line(vec2(200, 50), vec2(200, 90))
+  sheet.expose([lying(:door_key, vec2(100, 100))], 1)
+  expect sheet.light_at(vec2(150, 150)) == 1 and sheet.light_at(vec2(200, 96)) == 1
+  for shaded in [vec2(88, 100), vec2(200, 70), vec2(27, 100), vec2(5, 5)] {
+    expect sheet.light_at(shaded) == 0
+  }
+}
+
+test "two leaves hold back more light than one" {
+  var one = Sheet(1), two = Sheet(1)
+  (leaf, under) = (lying(:beech, vec2(100, 100)), vec2(103, 105))
+  one.expose([leaf], 1)
+  two.expose([leaf, leaf], 1)
+  expect 0 < two.light_at(under) < one.light_at(under) / 2 < 0.2
+}
+
+test "a key that's moved halfway through leaves two ghosts" {
+  var sheet = Sheet(1)
+  sheet.expose([lying(:door_key, vec2(100, 100))], 0.5)
+  sheet.expose([lying(:door_key, vec2(200, 100))], 0.5)
+  expect sheet.light_at(vec2(88, 100)) == 0.5 and sheet.light_at(vec2(188, 100)) == 0.5
+}
+
+test "the cells under the paper get its light once, however often they're brought up to date" {
+  var sheet = Sheet(1), tray = Tray(columns, rows)
+  sheet.expose([lying(:door_key, vec2(100, 100))], 0.5)
+  for _ in 0..2 { tray.expose(sheet.light_owed(tray.grid)) }
+  expect tray.grid.at(150, 150).exposure == full_exposure / 2
+  expect tray.grid.at(88, 100).exposure == 0 and tray.grid.at(5, 5).exposure == 0
+}
+
+test "new paper has no light on it, and lies under the same drawing" {
+  var sheet = Sheet(1)
+  sheet.draw_line(vec2(200, 50), vec2(200, 50))
+  sheet.expose([], 1)
+  sheet.replace_paper()
+  expect sheet.light_at(vec2(150, 150)) == 0 and sheet.ink_at(vec2(200, 50)) == 1
+  sheet.wipe_ink()
+  expect sheet.ink_at(vec2(200, 50)) == 0
+}
