@@ -20,3 +20,4 @@ main > header { grid-area: header; position: relative; text-align: center; point
 h1 { margin: 0; font-size: 1.4rem; font-weight: 500; }
 #stage { grid-area: stage; pointer-events: none; }
 main > footer { grid-area: footer; position: relative; display: flex; flex-wrap: wrap; justify-content: center; gap: 0.4rem 1.5rem; }
+fieldset { display: flex; flex-direction: row; flex-wrap: wrap; justify-content: center; gap: 0.3rem; margin: 0; padding: 0; border: 0; }

@@ -78,3 +78,33 @@ test "leaves and keys lie on the paper, and can be moved or cleared away" {
   look(tab)
   expect is_paper(color(tab, 67.0, 64.0)) and is_paper(color(tab, 200.0, 105.0))
 }
+
+// The green channel shows how dark the picture is, under any of the lamps.
+fn shade(tab: BrowserTab, x: F64, y: F64) -> Int { color(tab, x, y).g }
+
+test "a still tray draws a halo around a key" {
+  set_time_limit(10m)
+  tab = open_darkroom()
+  tab.click("Expose")
+  wait(1s)
+  look(tab)
+  expect color(tab, 190.0, 105.0).b > 230 and color(tab, 27.0, 105.0).b < 190
+
+  // Light alone leaves no mark.
+  wait(2s)
+  look(tab)
+  expect is_paper(color(tab, 190.0, 105.0))
+
+  // The things are lifted off as yellowish developer spreads from the left.
+  (dry_left, dry_right) = (color(tab, 80.0, 170.0).b, color(tab, 250.0, 105.0).b)
+  tab.click("Develop")
+  wait(1s)
+  look(tab)
+  expect is_paper(color(tab, 228.0, 148.0)) and tab.is_disabled("Expose")
+  expect color(tab, 80.0, 170.0).b < dry_left - 8 and color(tab, 250.0, 105.0).b == dry_right
+
+  wait(12s)
+  look(tab)
+  (key, halo, open) = (shade(tab, 52.0, 152.0), shade(tab, 40.0, 148.0), shade(tab, 200.0, 105.0))
+  expect key > 140 and halo < open - 25 and 70 < open < 120
+}

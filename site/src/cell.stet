@@ -15,6 +15,9 @@ pub const full_exposure = 50_000
 // A Share is a fraction, counted in parts of this.
 pub const whole = 4096
 
+// Anything rougher than this, such as a brush, scrubs developer into the paper and hurries it.
+const hard_stirring = 128
+
 pub type Amount = i32 where 0 <= it <= capacity
 pub type Silver = i32 where 0 <= it <= full_exposure
 pub type Share = i32 where 0 <= it <= whole
@@ -130,9 +133,11 @@ fn Cell.pace(self, stirring: Share) -> i32 {
 
   strength = min(@film.fresh, film_volume) / (film_volume / 256)
 
-  // Dark grains speed up their neighbors, so the picture hides for a moment and then comes quickly.
-  // A brush scrubs developer into the paper, and doesn't have to wait.
-  eagerness = min(1 + @silver * 200 / max(@exposure, 1), 64) + stirring / 16
+  // Dark grains speed up their neighbors, so the picture hides for a few seconds and then comes
+  // quickly.
+  progress = @silver * 120 / (@exposure + full_exposure / 5)
+  scrubbing = max(stirring - hard_stirring, 0) / 12
+  eagerness = min(1 + progress * progress / 3, 64) + scrubbing
   max(@exposure - @silver, 0) * strength / 256 * eagerness / 8192 + 1
 }
 

@@ -32,9 +32,9 @@ test "a stirred cell gets as dark as its exposure" (exposure: Silver) {
   expect after(soaked(exposure), 60, 100).silver == exposure
 }
 
-test "the picture hides for the first second, and is well under way after five" {
-  expect after(soaked(full_exposure), 1, 0).silver < full_exposure / 20
-  expect after(soaked(full_exposure), 5, 0).silver > full_exposure / 5
+test "the picture hides for two seconds, and is well under way after eight" {
+  expect after(soaked(full_exposure), 2, 100).silver < full_exposure / 20
+  expect after(soaked(full_exposure), 8, 0).silver > full_exposure / 5
 }
 
 test "one drop of stop bath freezes a cell, however much developer follows" {

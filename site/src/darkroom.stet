@@ -5,12 +5,15 @@ import graphics
 import page
 import shading { Camera2d, Vec2, vec2 }
 import ./basin { steps_per_second }
+import ./drawing
 import ./layout { Area }
+import ./status { Status }
 import ./world { Command, World }
 
 const step_milliseconds = 1000.0 / F64(steps_per_second)
 
 pub var has_gpu: Bool? = none
+pub var status = Status {}
 var screen: HTMLCanvasElement? = none
 var inbox: List<Command> = []
 
@@ -57,8 +60,13 @@ task play {
       unspent -= step_milliseconds
     }
 
+    @status = Status.of_world(world)
     graphics.resize_to_display(canvas)
-    world.draw(canvas, camera_of(vec2(F32(canvas.client_width), F32(canvas.client_height))))
+    drawing.draw(
+      world,
+      canvas,
+      camera_of(vec2(F32(canvas.client_width), F32(canvas.client_height))),
+    )
   }
 }
 

@@ -1,9 +1,9 @@
 // The darkroom's lamps. Everything is colored by these, which makes it look like one place.
 import shading { Rgb, Vec2, exp, rgb, smoothstep, vec2 }
-import ./layout { box_distance, paper_size, tray_center }
+import ./layout { box_distance, picture_size, tray_center }
 
 const safelight_at: Vec2 = vec2(95, 50)
-const amber: Rgb = rgb(1.15, 0.6, 0.25)
+const amber: Rgb = rgb(1.2, 0.67, 0.32)
 const deep_red: Rgb = rgb(0.8, 0.1, 0.035)
 const daylight: Rgb = rgb(1.0, 0.99, 0.97)
 
@@ -17,8 +17,8 @@ pub data Lighting { enlarger: F32, room: F32, pixel: F32 }
 pub fn Lighting.at(self, place: Vec2) -> Rgb {
   nearness = exp(-(place - safelight_at).length_squared() / 75_000)
   safelight = deep_red.mix(amber, nearness) * (0.15 + nearness * 0.85)
-  outside_beam = box_distance(place - tray_center, paper_size, 1)
-  beam = smoothstep(1.5, -1.5, outside_beam) + exp(-max(outside_beam, 0) / 30) * 0.1
+  outside_beam = box_distance(place - tray_center, picture_size, 1)
+  beam = smoothstep(0.6, -0.6, outside_beam) + exp(-max(outside_beam, 0) / 30) * 0.1
   safelight
     .mix(daylight * (0.45 + nearness * 0.6), @room)
     .mix(rgb(1.0, 1.08, 1.2), min(beam, 1) * @enlarger)

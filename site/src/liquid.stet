@@ -28,7 +28,11 @@ fn surface_texel(basin: Basin, x: Int, y: Int, time: F32) -> Rgba {
   above = height_at(basin, x, y - 2, choppiness, time)
   below = height_at(basin, x, y + 2, choppiness, time)
   around = (left + right + above + below) / 4
-  rgba(depth * 0.2 + around * 0.8, (right - left) / 4, (below - above) / 4, here - around)
+
+  // The mound under a jug is far too steep to draw as it is.
+  relief = 1 / max(depth, 1).powi(2)
+  slope = vec2(right - left, below - above) / 4 * relief
+  rgba(depth * 0.2 + around * 0.8, slope.x, slope.y, (here - around) * relief)
 }
 
 fn height_at(basin: Basin, x: Int, y: Int, choppiness: F32, time: F32) -> F32 {
@@ -55,7 +59,7 @@ pub fn Surface.refraction(self) -> Vec2 { @slope * (55 / (1 + @slope.length() * 
 
 // How a lit color on the tray's floor looks from above the liquid.
 pub fn Surface.over(self, floor: Rgb, place: Vec2, lighting: Lighting) -> Rgb {
-  tint = rgb(0.9, 0.88, 0.8).mix(rgb(0.7, 0.66, 0.48), min(@depth * 0.4, 1))
+  tint = rgb(0.93, 0.9, 0.82).mix(rgb(0.84, 0.78, 0.6), min(@depth * 0.4, 1))
 
   // A crest is a lens, which gathers light on the floor below it.
   caustic = 1 + soften(@bulge * 130) * 0.3
@@ -66,10 +70,10 @@ pub fn Surface.over(self, floor: Rgb, place: Vec2, lighting: Lighting) -> Rgb {
 // Level liquid mirrors the safelight in one corner, where it doesn't hide the print. A slope
 // anywhere else can catch it too.
 fn Surface.reflection(self, place: Vec2) -> F32 {
-  mirrored = (place - vec2(26, 9)) * 0.5 - @slope * 2600
-  from_lamp = box_distance(mirrored, vec2(26, 9), 4)
-  smoothstep(1.5, -1.5, from_lamp) * 0.4
-    + 0.07 / (1 + max(from_lamp, 0) * 0.12).powi(2)
+  mirrored = (place - vec2(30, 7)) * 0.5 - @slope * 1500
+  from_lamp = box_distance(vec2(mirrored.x.abs() - 6, mirrored.y), vec2(10.5, 6), 1.5)
+  smoothstep(0.7, -0.7, from_lamp) * 0.2
+    + 0.04 / (1 + max(from_lamp, 0) * 0.1).powi(2)
     + min(@slope.length_squared() * 14, 0.06)
 }
 

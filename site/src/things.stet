@@ -5,11 +5,11 @@ import ./lighting { Lighting, shadow_direction }
 
 // `girth` is about how wide it is for its length, and `clearness` how much light gets through it.
 pub table Kind | radius: F32 | girth: F32 | clearness: F32 | color: Rgb {
-  fern         | 78          | 0.34       | 0.12           | rgb(0.1, 0.36, 0.07)
-  maple        | 44          | 0.7        | 0.26           | rgb(0.6, 0.06, 0.03)
-  oak          | 36          | 0.45       | 0.22           | rgb(0.3, 0.3, 0.05)
-  beech        | 31          | 0.5        | 0.32           | rgb(0.16, 0.42, 0.1)
-  ginkgo       | 28          | 0.7        | 0.3            | rgb(0.62, 0.56, 0.06)
+  fern         | 78          | 0.34       | 0.16           | rgb(0.1, 0.36, 0.07)
+  maple        | 44          | 0.7        | 0.32           | rgb(0.6, 0.06, 0.03)
+  oak          | 36          | 0.45       | 0.28           | rgb(0.3, 0.3, 0.05)
+  beech        | 31          | 0.5        | 0.38           | rgb(0.16, 0.42, 0.1)
+  ginkgo       | 28          | 0.7        | 0.35           | rgb(0.62, 0.56, 0.06)
   old_key      | 32          | 0.32       | 0              | rgb(0.5, 0.34, 0.1)
   door_key     | 21          | 0.42       | 0              | rgb(0.4, 0.46, 0.56)
 }

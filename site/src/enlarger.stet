@@ -1,0 +1,41 @@
+// The lamp that exposes the paper, and its timer.
+import ./basin { steps_per_second }
+
+// This much light is just enough for open paper to turn black.
+pub const full_steps = 2 * steps_per_second
+
+// It's slow to work out what light does to the paper. So light is saved up in `unrecorded`, until
+// something that's lying on the paper is about to move.
+pub type Enlarger { timer: Size = 0, unrecorded: Int = 0, total: Int = 0 }
+
+pub fn Enlarger.new() -> Enlarger { Enlarger {} }
+
+pub fn Enlarger.is_on(self) -> Bool { @timer > 0 }
+pub fn Enlarger.percent(self) -> Int { @total * 100 / full_steps }
+
+// It goes off by itself when the paper has had a whole exposure, or a whole number of them.
+pub fn Enlarger.switch_on(edit self) { @timer = full_steps - @total % full_steps }
+pub fn Enlarger.switch_off(edit self) { @timer = 0 }
+
+pub fn Enlarger.step(edit self) {
+  if @timer == 0 { return }
+  @timer -= 1
+  @unrecorded += 1
+  @total += 1
+}
+
+// The light since the last call, as a share of a full exposure.
+pub fn Enlarger.take_light(edit self) -> F32 { F32(replace(edit @unrecorded, 0)) / full_steps }
+
+test "an exposure that's interrupted goes on from where it was" {
+  var enlarger = Enlarger()
+  enlarger.switch_on()
+  for _ in 0..30 { enlarger.step() }
+  enlarger.switch_off()
+  enlarger.step()
+  expect enlarger.percent() == 25 and enlarger.take_light() == 0.25
+
+  enlarger.switch_on()
+  for _ in 0..500 { enlarger.step() }
+  expect enlarger.percent() == 100 and enlarger.take_light() == 0.75 and not enlarger.is_on()
+}

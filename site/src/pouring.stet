@@ -1,0 +1,44 @@
+// What's poured into the tray, and where.
+import shading { Vec2, direction, sin, vec2 }
+import ./basin { steps_per_second }
+import ./cell { Amount, Chemical }
+import ./layout { columns, rows, tray_center }
+import ./tray { Radius, Stream }
+
+// `amount` is what lands at the middle of the stream in one step.
+pub table Spout   | chemical: Chemical | radius: Radius | amount: Amount {
+  developer_flood | :developer         | 24             | 84_000
+}
+
+pub data Pouring { spout: Spout, at: Vec2 }
+
+// Whatever misses the tray is spilled.
+pub fn Pouring.stream(self) -> Stream? {
+  if not (0 <= @at.x < columns and 0 <= @at.y < rows) { return none }
+  Stream {
+    chemical: @spout.chemical,
+    x: i32(@at.x.to_int_clamped(0, columns)),
+    y: i32(@at.y.to_int_clamped(0, rows)),
+    radius: @spout.radius,
+    amount: @spout.amount,
+  }
+}
+
+// A jug that's emptied over the whole sheet, by itself.
+pub type Flood { pub readonly chemical: Chemical, steps: Int = 0 }
+
+const developer_seconds: F32 = 2.5
+
+pub fn Flood.new(chemical: Chemical) -> Flood { Flood { chemical } }
+
+// Moves the jug on by a step. Returns none once it's empty.
+pub fn Flood.step(edit self) -> Pouring? {
+  @steps += 1
+  seconds = F32(@steps) / steps_per_second
+  if seconds > developer_seconds { return none }
+  progress = seconds / developer_seconds
+  Pouring {
+    spout: :developer_flood,
+    at: tray_center + vec2(progress * 150 - 70, sin(progress * 5 + 1.5) * 26),
+  }
+}
