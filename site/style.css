@@ -19,5 +19,25 @@ main {
 main > header { grid-area: header; position: relative; text-align: center; pointer-events: none; }
 h1 { margin: 0; font-size: 1.4rem; font-weight: 500; }
 #stage { grid-area: stage; pointer-events: none; }
-main > footer { grid-area: footer; position: relative; display: flex; flex-wrap: wrap; justify-content: center; gap: 0.4rem 1.5rem; }
-fieldset { display: flex; flex-direction: row; flex-wrap: wrap; justify-content: center; gap: 0.3rem; margin: 0; padding: 0; border: 0; }
+
+main > footer {
+  grid-area: footer;
+  position: relative;
+  display: flex;
+  flex-wrap: wrap;
+  justify-content: center;
+  gap: 0.4rem 0.6rem;
+}
+
+.group {
+  display: flex;
+  gap: 2px;
+  padding: 3px;
+  border: 1px solid #f6dfc81f;
+  border-radius: 0.7rem;
+  background: #120705cc;
+}
+
+.group button { color: inherit; }
+.group button:hover:enabled { background: #f6dfc81a; }
+.group button[aria-pressed="true"]:enabled { color: #ffc27d; background: #f59e4238; }

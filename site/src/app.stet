@@ -1,10 +1,11 @@
 // The page: a canvas that fills the window, with the controls laid over it.
 import browser
+import widgets/tooltips
 import ./controls { Controls }
 import ./darkroom
 
 view Page() {
-  <main class="dark">
+  <main class="dark" on.keydown={controls.press_key(event)}>
     <canvas
       id="bench"
       role="img"
@@ -23,5 +24,6 @@ view Page() {
     </header>
     <div id="stage"></div>
     <Controls/>
+    <tooltips.Tooltips/>
   </main>
 }

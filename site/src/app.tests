@@ -108,3 +108,34 @@ test "a still tray draws a halo around a key" {
   (key, halo, open) = (shade(tab, 52.0, 152.0), shade(tab, 40.0, 148.0), shade(tab, 200.0, 105.0))
   expect key > 140 and halo < open - 25 and 70 < open < 120
 }
+
+fn expose(tab: BrowserTab) {
+  tab.press("e")
+  wait(2100ms)
+}
+
+test "rocking makes the picture evenly black, around a shape that was drawn" {
+  set_time_limit(10m)
+  tab = open_darkroom()
+  tab.click("Clear")
+  tab.click("Draw")
+  drag(tab, [(100.0, 80.0), (100.0, 140.0)])
+  tab.pointer_up()
+  look(tab)
+  expect shade(tab, 100.0, 110.0) < 50 and is_paper(color(tab, 105.0, 110.0))
+
+  expose(tab)
+  tab.click("Develop")
+  wait(100ms)
+  tab.click("Keep rocking")
+  wait(13s)
+
+  // Waves bend the light, so the drawn line is looked for in a calm.
+  tab.click("Keep rocking")
+  wait(1500ms)
+  look(tab)
+  expect shade(tab, 100.0, 110.0) > 130
+  for (x, y) in [(106.0, 110.0), (200.0, 105.0), (45.0, 40.0), (245.0, 178.0)] {
+    expect shade(tab, x, y) < 45
+  }
+}

@@ -1,37 +1,98 @@
-// The buttons under the tray.
+// The buttons under the tray. Each has a key, and a tooltip that names it.
 import icons { Icon }
-import ./darkroom { send }
+import widgets/shortcuts
+import ./darkroom
+import ./status { Status }
+import ./world { Command }
+
+table Control  | label: Str     | keys: Str | icon: icons.Drawing   | tip: Str {
+  leaf         | "Leaf"         | "l"       | icons.leaf            | "Add a leaf"
+  key          | "Key"          | "k"       | icons.key_round       | "Add a key"
+  shuffle      | "Shuffle"      | "x"       | icons.shuffle         | "Lay out other things"
+  clear        | "Clear"        | "c"       | icons.eraser          | "Take away the things and the ink"
+  arrange      | "Move"         | "1"       | icons.hand            | "Drag things about, or off the paper"
+  pen          | "Draw"         | "2"       | icons.pen_line        | "Draw a shape that holds back the light"
+  rock         | "Rock"         | "3"       | icons.move_horizontal | "Press on a side of the tray to tip it"
+  keep_rocking | "Keep rocking" | "r"       | icons.waves           | "Have the tray rock by itself"
+  expose       | "Expose"       | "e"       | icons.lightbulb       | "Switch the enlarger on or off"
+  develop      | "Develop"      | "d"       | icons.flask_conical   | "Flood the tray with developer"
+  new_sheet    | "New sheet"    | "n"       | icons.file            | "Start again, with the same things"
+}
+
+fn Control.command(self, status: Status) -> Command {
+  match self {
+    :leaf => :add_leaf
+    :key => :add_key
+    :shuffle => :shuffle
+    :clear => :clear
+    :arrange => :choose(:arrange)
+    :pen => :choose(:pen)
+    :rock => :choose(:rock)
+    :keep_rocking => :keep_rocking(not status.keeps_rocking)
+    :expose => :switch_enlarger
+    :develop => :flood(:developer)
+    :new_sheet => :new_sheet
+  }
+}
+
+fn Control.is_enabled(self, status: Status) -> Bool {
+  match self {
+    :leaf | :key | :shuffle | :clear | :arrange | :pen | :expose => status.stage is :dry
+    :rock | :keep_rocking => status.stage is not :dry
+    :develop => not status.is_flooding
+    :new_sheet => true
+  }
+}
+
+// This is none for a button that doesn't stay down.
+fn Control.is_pressed(self, status: Status) -> Bool? {
+  match @command(status) {
+    :choose(tool) => status.tool == tool
+    :keep_rocking(_) => status.keeps_rocking
+    :switch_enlarger => status.is_exposing
+    else => none
+  }
+}
+
+fn use(control: Control) { darkroom.send(control.command(darkroom.status)) }
+
+var listener = shortcuts.Listener()
+
+pub fn press_key(event: KeyEvent) {
+  usable = Control.all
+    .filter(control => control.is_enabled(darkroom.status))
+    .map(control => shortcuts.Command { id: control, label: control.label, keys: control.keys })
+  if @listener.press(event, usable) is some(control) { use(control) }
+}
 
 pub view Controls() {
   <footer>
-    <Things/>
-    <Steps/>
+    if darkroom.status.stage is :dry {
+      <Group label="Things" controls={[Control.leaf, :key, :shuffle, :clear]}/>
+      <Group label="Tools" controls={[Control.arrange, :pen]}/>
+    } else {
+      <Group label="Tools" controls={[Control.rock]}/>
+      <Group label="Rocking" controls={[Control.keep_rocking]}/>
+    }
+    <Group label="Steps" controls={[Control.expose, :develop, :new_sheet]}/>
   </footer>
 }
 
-view Things() {
-  <fieldset aria-label="Things on the paper" disabled={darkroom.status.stage is not :dry}>
-    <button class="ghost" on.click={send(:add_leaf)}><Icon name={icons.leaf}/>"Leaf"</button>
-    <button class="ghost" on.click={send(:add_key)}><Icon name={icons.key_round}/>"Key"</button>
-    <button class="ghost" on.click={send(:shuffle)}><Icon name={icons.shuffle}/>"Shuffle"</button>
-    <button class="ghost" on.click={send(:clear)}><Icon name={icons.eraser}/>"Clear"</button>
-  </fieldset>
-}
-
-view Steps() {
-  live status = darkroom.status
-
-  <fieldset aria-label="Steps">
-    <button
-      disabled={@status.stage is not :dry}
-      aria-pressed={@status.is_exposing}
-      on.click={send(:switch_enlarger)}
-    >
-      <Icon name={icons.lightbulb}/>"Expose"
-    </button>
-    <button disabled={@status.is_flooding} on.click={send(:flood(:developer))}>
-      <Icon name={icons.flask_conical}/>"Develop"
-    </button>
-    <button on.click={send(:new_sheet)}><Icon name={icons.file}/>"New sheet"</button>
-  </fieldset>
+view Group(label: Str, controls: [Control]) {
+  <div class="group" role="group" aria-label={label}>
+    for control in controls {
+      <button
+        class="ghost"
+        disabled={not control.is_enabled(darkroom.status)}
+        aria-pressed={control.is_pressed(darkroom.status)}
+        data-tip={control.tip}
+        data-tip-keys={control.keys.upper_ascii()}
+        data-tip-side="top"
+        on.click={use(control)}
+      >
+        <Icon name={control.icon}/>
+        <span>{control.label}</span>
+      </button>
+    }
+  </div>
 }

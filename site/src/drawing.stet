@@ -2,19 +2,19 @@
 import browser
 import gpu
 import graphics { Frame, RenderPass }
-import shading { Camera2d, Vec2, black }
-import ./basin { steps_per_second }
+import shading { Camera2d, Quad, Rgb, black, rgb }
+import ./layout { paper_size, tray_center }
 import ./lighting { Lighting }
 import ./liquid
 import ./picture
 import ./scene { Scene }
 import ./world { World }
 
+const ink_color: Rgb = rgb(0.01, 0.025, 0.14)
+
 pub fn draw(world: World, canvas: HTMLCanvasElement, camera: Camera2d) {
   var frame = Frame.new(canvas)
-
-  // An F32 would lose its fractions after hours, so the ripples start again every hour.
-  time = F32(world.steps % (3600 * steps_per_second)) / steps_per_second
+  time = world.seconds()
   lighting = Lighting {
     enlarger: world.fades.enlarger,
     room: 0,
@@ -23,7 +23,7 @@ pub fn draw(world: World, canvas: HTMLCanvasElement, camera: Camera2d) {
 
   scene = Scene {
     lighting,
-    tilt: Vec2.zero(),
+    tilt: world.tilt,
     surface: liquid.render_surface(edit frame, world.basin, time),
     silver: picture.render_silver(edit frame, world.basin.tray),
   }
@@ -31,7 +31,11 @@ pub fn draw(world: World, canvas: HTMLCanvasElement, camera: Camera2d) {
   frame.render_to_screen(black, (edit pass) => {
     pass.camera = camera
     pass.fill(pixel => scene.color_at(world.sheet, pixel.position_2d()))
-    draw_things(edit pass, world, lighting)
+    if world.fades.lifted < 0.99 {
+      draw_ink(edit pass, world, lighting)
+      draw_things(edit pass, world, lighting)
+    }
+
     if world.jug.presence > 0 {
       pass.draw_quads(
         gpu.Buffer.of([world.jug]),
@@ -45,11 +49,24 @@ pub fn draw(world: World, canvas: HTMLCanvasElement, camera: Camera2d) {
 
 fn draw_things(edit pass: RenderPass, world: World, lighting: Lighting) {
   lifted = world.fades.lifted
-  if lifted > 0.99 or world.arrangement.things.is_empty() { return }
+  if world.arrangement.things.is_empty() { return }
   pass.draw_quads(
     gpu.Buffer.of(world.arrangement.things),
     :premultiplied,
     thing => thing.quad(),
     (pixel, thing) => thing.color_at(pixel.position_2d(), lifted * 4, lighting) * (1 - lifted),
+  )
+}
+
+fn draw_ink(edit pass: RenderPass, world: World, lighting: Lighting) {
+  strength = 1 - world.fades.lifted
+  pass.draw_quads(
+    gpu.Buffer.of([Quad.rectangle(tray_center, paper_size, 0)]),
+    :alpha,
+    quad => quad,
+    (pixel, _) => {
+      place = pixel.position_2d()
+      (ink_color * lighting.at(place)).with_alpha(world.sheet.ink_at(place) * strength)
+    },
   )
 }

@@ -1,12 +1,14 @@
 // Everything in the darkroom. The page sends it commands, steps it and draws it.
 import shading { Vec2, mix }
 import ./arrangement { Arrangement }
-import ./basin { Basin }
+import ./basin { Basin, steps_per_second }
 import ./cell { Chemical }
 import ./enlarger { Enlarger }
+import ./hand { Hand, Tool }
 import ./jug { Jug }
 import ./layout { columns, rows }
 import ./pouring { Flood, Pouring }
+import ./rocking
 import ./sheet { Sheet }
 
 // The paper is dry until the first liquid lands, and it can only be exposed while it's dry.
@@ -14,6 +16,7 @@ pub type Stage = dry | wet
 
 // Places are in cells.
 pub type Command =
+  | choose(Tool)
   | press(Vec2)
   | move(Vec2)
   | release
@@ -23,6 +26,7 @@ pub type Command =
   | clear
   | switch_enlarger
   | flood(Chemical)
+  | keep_rocking(Bool)
   | new_sheet
 
 // These ease between 0.0 and 1.0: the enlarger's brightness, and how far the things have been
@@ -35,6 +39,9 @@ pub type World {
   pub readonly sheet: Sheet,
   pub readonly enlarger: Enlarger,
   pub readonly basin: Basin,
+  pub readonly hand: Hand = Hand {},
+  pub readonly keeps_rocking: Bool = false,
+  pub readonly tilt: Vec2 = Vec2.zero(),
   pub readonly jug: Jug = Jug {},
   pub readonly flood: Flood? = none,
   pub readonly fades: Fades = Fades {},
@@ -54,29 +61,64 @@ pub fn World.new(seed: Int) -> World {
 
 pub fn World.obey(edit self, command: Command) {
   match command {
+    :choose(tool) => @choose(tool)
+    :press(place) => @press(place)
+    :move(place) => @move(place)
+    :release => @release()
+    :add_leaf => @rearrange((edit things) => things.add_leaf())
+    :add_key => @rearrange((edit things) => things.add_key())
+    :shuffle => @rearrange((edit things) => things.shuffle())
+    :clear => @clear()
+    :switch_enlarger => @switch_enlarger()
     :flood(chemical) => @flood = Flood(chemical)
+    :keep_rocking(is_on) => @keeps_rocking = is_on
     :new_sheet => @start_new_sheet()
-    else => if @stage is :dry { @compose(command) }
   }
 }
 
-fn World.compose(edit self, command: Command) {
-  if command is :move(_) and @arrangement.grip is none { return }
+fn World.choose(edit self, tool: Tool) {
+  if tool.needs_dry_paper and @stage is not :dry { return }
+  @release()
+  @hand.tool = tool
+}
+
+fn World.press(edit self, place: Vec2) {
+  (@hand.at, @hand.is_down) = (place, true)
+  if @hand.tool is :arrange { @rearrange((edit things) => things.pick_up(place)) }
+  @move(place)
+}
+
+fn World.move(edit self, place: Vec2) {
+  if @hand.is_using(:arrange) { @rearrange((edit things) => things.drag_to(place)) }
+  if @hand.is_using(:pen) {
+    @record_light()
+    @sheet.draw_line(@hand.at, place)
+  }
+
+  @hand.at = place
+}
+
+fn World.release(edit self) {
+  if @hand.is_using(:arrange) { @rearrange((edit things) => things.put_down()) }
+  @hand.is_down = false
+}
+
+fn World.rearrange(edit self, change: fn(edit Arrangement)) {
+  if @stage is not :dry { return }
   @record_light()
-  match command {
-    :press(place) => @arrangement.pick_up(place)
-    :move(place) => @arrangement.drag_to(place)
-    :release => @arrangement.put_down()
-    :add_leaf => @arrangement.add_leaf()
-    :add_key => @arrangement.add_key()
-    :shuffle => @arrangement.shuffle()
-    :clear => @arrangement.clear()
-    :switch_enlarger => if @enlarger.is_on() {
-      @enlarger.switch_off()
-    } else {
-      @enlarger.switch_on()
-    }
-    else => {}
+  change(edit @arrangement)
+}
+
+fn World.clear(edit self) {
+  @rearrange((edit things) => things.clear())
+  if @stage is :dry { @sheet.wipe_ink() }
+}
+
+fn World.switch_enlarger(edit self) {
+  if @enlarger.is_on() or @stage is not :dry {
+    @enlarger.switch_off()
+  } else {
+    @enlarger.switch_on()
   }
 }
 
@@ -91,7 +133,9 @@ fn World.start_new_sheet(edit self) {
   @basin = Basin(columns, rows)
   @enlarger = Enlarger()
   @flood = none
+  @keeps_rocking = false
   @stage = :dry
+  @choose(:arrange)
 }
 
 // ## Time
@@ -106,9 +150,19 @@ pub fn World.step(edit self) {
     @basin.tray.pour(stream)
   }
 
-  if @stage is :wet { @basin.step(Vec2.zero()) }
+  @tilt = @tilt.mix(@wanted_tilt(), 0.12)
+  if @stage is :wet { @basin.step(@tilt) }
   @fades.enlarger = ease(@fades.enlarger, @enlarger.is_on(), 0.2)
   @fades.lifted = ease(@fades.lifted, @stage is not :dry, 0.12)
+}
+
+// An F32 would lose its fractions after hours, so this starts again every hour.
+pub fn World.seconds(self) -> F32 { F32(@steps % (3600 * steps_per_second)) / steps_per_second }
+
+fn World.wanted_tilt(self) -> Vec2 {
+  if @stage is :dry { return Vec2.zero() }
+  if @hand.is_using(:rock) { return rocking.pressed_at(@hand.at) }
+  if @keeps_rocking { rocking.steady(@seconds()) } else { Vec2.zero() }
 }
 
 fn World.next_pouring(edit self) -> Pouring? {
@@ -120,7 +174,7 @@ fn World.next_pouring(edit self) -> Pouring? {
 fn World.wet_the_paper(edit self) {
   @enlarger.switch_off()
   @record_light()
-  @arrangement.put_down()
+  if @hand.tool.needs_dry_paper { @choose(:rock) }
   @basin.tray.expose(@sheet.light_owed(@basin.tray.grid))
   @stage = :wet
 }
