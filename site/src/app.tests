@@ -139,3 +139,38 @@ test "rocking makes the picture evenly black, around a shape that was drawn" {
     expect shade(tab, x, y) < 45
   }
 }
+
+// Cells along a line, a few apart.
+fn line(from: (F64, F64), to: (F64, F64), count: Int) -> List<(F64, F64)> {
+  List.filled_by(count + 1, k => {
+    along = F64(k) / F64(count)
+    (from.0 + (to.0 - from.0) * along, from.1 + (to.1 - from.1) * along)
+  })
+}
+
+test "a brush paints streaks on dry paper, and a jug pours a puddle where it's held" {
+  set_time_limit(10m)
+  tab = open_darkroom()
+  tab.click("Clear")
+  expose(tab)
+  tab.click("Brush")
+  drag(tab, line((50.0, 60.0), (170.0, 60.0), 12))
+  wait(300ms)
+  look(tab)
+  across = line((120.0, 48.0), (120.0, 72.0), 16).map(((x, y)) => shade(tab, x, y))
+  expect across.any(seen => seen < 130) and across.any(seen => seen > 165)
+  expect is_paper(color(tab, 120.0, 90.0))
+
+  // The handle leads the way.
+  expect not is_paper(color(tab, 225.0, 60.0)) and is_paper(color(tab, 225.0, 50.0))
+  tab.pointer_up()
+
+  (under_stream, under_jug) = (color(tab, 92.0, 178.0).b, color(tab, 118.0, 135.0).b)
+  tab.click("Jug")
+  drag(tab, [(85.0, 165.0)])
+  wait(400ms)
+  look(tab)
+  expect color(tab, 92.0, 178.0).b < under_stream - 8
+    and color(tab, 118.0, 135.0).b < under_jug - 15
+  expect is_paper(color(tab, 225.0, 60.0))
+}

@@ -1,6 +1,7 @@
 // The tray and its currents, stepped together.
 import graphics { Extent }
 import shading { Vec2 }
+import ./brush { Brush }
 import ./currents { Currents }
 import ./tray { Tray }
 
@@ -13,13 +14,13 @@ pub fn Basin.new(width: Extent, height: Extent) -> Basin {
   Basin { tray: Tray(width, height), currents: Currents(width, height) }
 }
 
-pub fn Basin.step(edit self, tilt: Vec2) {
-  @currents.carry(rounds_per_step)
+pub fn Basin.step(edit self, tilt: Vec2, brush: Brush) {
+  @currents.carry(rounds_per_step, brush)
   for _ in 0..rounds_per_step {
     @currents.accelerate(@tray.grid, tilt)
     @tray.flow(@currents.proposed)
   }
 
-  @currents.stir()
+  @currents.stir(brush)
   @tray.develop(@currents.stirring)
 }

@@ -22,7 +22,7 @@ fn half_exposed() -> Basin {
 }
 
 fn Basin.run(edit self, seconds: Int, tilt: fn(F32) -> Vec2) {
-  for step in 0..seconds * steps_per_second { @step(tilt(F32(step) / steps_per_second)) }
+  for step in 0..seconds * steps_per_second { @step(tilt(F32(step) / steps_per_second), Brush {}) }
 }
 
 fn Basin.percent_dark(self, x: Int) -> Int { Int(@tray.grid.at(x, 0).silver) * 100 / full_exposure }
@@ -56,4 +56,19 @@ test "liquid runs to the low end of a tilted tray" {
   var basin = half_exposed()
   basin.run(5, _ => vec2(1, 0))
   expect basin.tray.grid.at(length - 1, 0).depth() > basin.tray.grid.at(0, 0).depth() + 40_000
+}
+
+test "a brush stroke darkens the paper at once, in streaks" {
+  var basin = Basin(30, 60), brush = Brush { at: vec2(-10, 25), heading: vec2(1, 0), pressure: 1 }
+  basin.tray.expose(Grid.filled(30, 60, Silver(full_exposure)))
+  basin.tray.pour(Stream { chemical: :developer, x: 15, y: 30, radius: 32, amount: 200_000 })
+  for step in 0..20 {
+    brush.follow(vec2(F32(step) * 3, 25), true, true)
+    basin.step(Vec2.zero(), brush)
+  }
+
+  percents = List.filled_by(60, y => Int(basin.tray.grid.at(15, y).silver) * 100 / full_exposure)
+  expect percents[10..40].any(percent => percent > 25)
+  expect percents[10..40].any(percent => percent < 5)
+  expect percents[45..].all(percent => percent == 0)
 }

@@ -136,7 +136,7 @@ fn Cell.pace(self, stirring: Share) -> i32 {
   // Dark grains speed up their neighbors, so the picture hides for a few seconds and then comes
   // quickly.
   progress = @silver * 120 / (@exposure + full_exposure / 5)
-  scrubbing = max(stirring - hard_stirring, 0) / 12
+  scrubbing = max(stirring - hard_stirring, 0) / 4
   eagerness = min(1 + progress * progress / 3, 64) + scrubbing
   max(@exposure - @silver, 0) * strength / 256 * eagerness / 8192 + 1
 }

@@ -13,6 +13,8 @@ table Control  | label: Str     | keys: Str | icon: icons.Drawing   | tip: Str {
   arrange      | "Move"         | "1"       | icons.hand            | "Drag things about, or off the paper"
   pen          | "Draw"         | "2"       | icons.pen_line        | "Draw a shape that holds back the light"
   rock         | "Rock"         | "3"       | icons.move_horizontal | "Press on a side of the tray to tip it"
+  brush        | "Brush"        | "4"       | icons.paintbrush      | "Sweep fresh developer over the paper"
+  jug          | "Jug"          | "5"       | icons.beaker          | "Hold to pour developer where you like"
   keep_rocking | "Keep rocking" | "r"       | icons.waves           | "Have the tray rock by itself"
   expose       | "Expose"       | "e"       | icons.lightbulb       | "Switch the enlarger on or off"
   develop      | "Develop"      | "d"       | icons.flask_conical   | "Flood the tray with developer"
@@ -28,6 +30,8 @@ fn Control.command(self, status: Status) -> Command {
     :arrange => :choose(:arrange)
     :pen => :choose(:pen)
     :rock => :choose(:rock)
+    :brush => :choose(:brush)
+    :jug => :choose(:jug)
     :keep_rocking => :keep_rocking(not status.keeps_rocking)
     :expose => :switch_enlarger
     :develop => :flood(:developer)
@@ -40,7 +44,7 @@ fn Control.is_enabled(self, status: Status) -> Bool {
     :leaf | :key | :shuffle | :clear | :arrange | :pen | :expose => status.stage is :dry
     :rock | :keep_rocking => status.stage is not :dry
     :develop => not status.is_flooding
-    :new_sheet => true
+    :brush | :jug | :new_sheet => true
   }
 }
 
@@ -69,9 +73,9 @@ pub view Controls() {
   <footer>
     if darkroom.status.stage is :dry {
       <Group label="Things" controls={[Control.leaf, :key, :shuffle, :clear]}/>
-      <Group label="Tools" controls={[Control.arrange, :pen]}/>
+      <Group label="Tools" controls={[Control.arrange, :pen, :brush, :jug]}/>
     } else {
-      <Group label="Tools" controls={[Control.rock]}/>
+      <Group label="Tools" controls={[Control.rock, :brush, :jug]}/>
       <Group label="Rocking" controls={[Control.keep_rocking]}/>
     }
     <Group label="Steps" controls={[Control.expose, :develop, :new_sheet]}/>

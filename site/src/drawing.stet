@@ -36,6 +36,15 @@ pub fn draw(world: World, canvas: HTMLCanvasElement, camera: Camera2d) {
       draw_things(edit pass, world, lighting)
     }
 
+    if world.brush.presence > 0.01 {
+      pass.draw_quads(
+        gpu.Buffer.of([world.brush]),
+        :premultiplied,
+        brush => brush.quad(),
+        (pixel, brush) => brush.color_at(pixel.position_2d(), lighting),
+      )
+    }
+
     if world.jug.presence > 0 {
       pass.draw_quads(
         gpu.Buffer.of([world.jug]),

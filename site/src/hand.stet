@@ -6,6 +6,8 @@ pub table Tool | needs_dry_paper: Bool {
   arrange      | true
   pen          | true
   rock         | false
+  brush        | false
+  jug          | false
 }
 
 pub data Hand { tool: Tool = :arrange, at: Vec2 = tray_center, is_down: Bool = false }

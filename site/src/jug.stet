@@ -12,8 +12,12 @@ const away: Vec2 = vec2(0.8, -0.6)
 pub data Jug { at: Vec2 = Vec2.zero(), chemical: Chemical = :developer, presence: F32 = 0 }
 
 pub fn Jug.follow(edit self, pouring: Pouring?) {
-  if pouring is some(now) { (@at, @chemical) = (now.at, now.spout.chemical) }
-  @presence = (@presence + (if pouring is none { -0.05 } else { 0.12 })).clamp(0, 1)
+  if pouring is some(now) and now.spout is not :brush {
+    (@at, @chemical) = (now.at, now.spout.chemical)
+    @presence = min(@presence + 0.12, 1)
+  } else {
+    @presence = max(@presence - 0.05, 0)
+  }
 }
 
 pub fn Jug.quad(self) -> Quad { Quad.square(@at + away * 50, 72) }

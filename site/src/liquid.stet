@@ -19,7 +19,7 @@ pub fn render_surface(edit frame: Frame, basin: Basin, time: F32) -> Texture {
 fn surface_texel(basin: Basin, x: Int, y: Int, time: F32) -> Rgba {
   depth = depth_at(basin.tray.grid, x, y)
   choppiness =
-    smoothstep(0.01, 0.16, basin.currents.velocities.at(x, y).length()) * min(depth, 1) * 0.02
+    smoothstep(0.01, 0.16, basin.currents.velocities.at(x, y).length()) * min(depth, 1) * 0.026
   here = height_at(basin, x, y, choppiness, time)
 
   // Looking two cells away leaves out the jitter between neighbors.
@@ -59,7 +59,7 @@ pub fn Surface.refraction(self) -> Vec2 { @slope * (55 / (1 + @slope.length() * 
 
 // How a lit color on the tray's floor looks from above the liquid.
 pub fn Surface.over(self, floor: Rgb, place: Vec2, lighting: Lighting) -> Rgb {
-  tint = rgb(0.93, 0.9, 0.82).mix(rgb(0.84, 0.78, 0.6), min(@depth * 0.4, 1))
+  tint = rgb(0.98, 0.96, 0.9).mix(rgb(0.72, 0.64, 0.44), min(@depth * 0.4, 1))
 
   // A crest is a lens, which gathers light on the floor below it.
   caustic = 1 + soften(@bulge * 130) * 0.3
@@ -72,9 +72,11 @@ pub fn Surface.over(self, floor: Rgb, place: Vec2, lighting: Lighting) -> Rgb {
 fn Surface.reflection(self, place: Vec2) -> F32 {
   mirrored = (place - vec2(30, 7)) * 0.5 - @slope * 1500
   from_lamp = box_distance(vec2(mirrored.x.abs() - 6, mirrored.y), vec2(10.5, 6), 1.5)
-  smoothstep(0.7, -0.7, from_lamp) * 0.2
-    + 0.04 / (1 + max(from_lamp, 0) * 0.1).powi(2)
-    + min(@slope.length_squared() * 14, 0.06)
+  lamp = smoothstep(0.7, -0.7, from_lamp) * 0.2 + 0.04 / (1 + max(from_lamp, 0) * 0.1).powi(2)
+
+  // The ceiling is dimly lit too, and ripples that face it shine.
+  sheen = smoothstep(0.007, 0.001, (@slope - vec2(0.008, 0.011)).length()).powi(2) * 0.1
+  lamp + sheen + min(@slope.length_squared() * 14, 0.06)
 }
 
 // Leaves a small number as it is, and keeps a large one between -1.0 and 1.0.

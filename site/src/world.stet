@@ -2,6 +2,7 @@
 import shading { Vec2, mix }
 import ./arrangement { Arrangement }
 import ./basin { Basin, steps_per_second }
+import ./brush { Brush }
 import ./cell { Chemical }
 import ./enlarger { Enlarger }
 import ./hand { Hand, Tool }
@@ -42,6 +43,7 @@ pub type World {
   pub readonly hand: Hand = Hand {},
   pub readonly keeps_rocking: Bool = false,
   pub readonly tilt: Vec2 = Vec2.zero(),
+  pub readonly brush: Brush = Brush {},
   pub readonly jug: Jug = Jug {},
   pub readonly flood: Flood? = none,
   pub readonly fades: Fades = Fades {},
@@ -143,6 +145,7 @@ fn World.start_new_sheet(edit self) {
 pub fn World.step(edit self) {
   @steps += 1
   @enlarger.step()
+  @brush.follow(@hand.at, @hand.tool is :brush, @hand.is_down)
   pouring = @next_pouring()
   @jug.follow(pouring)
   if pouring?.stream() is some(stream) {
@@ -151,7 +154,7 @@ pub fn World.step(edit self) {
   }
 
   @tilt = @tilt.mix(@wanted_tilt(), 0.12)
-  if @stage is :wet { @basin.step(@tilt) }
+  if @stage is :wet { @basin.step(@tilt, @brush) }
   @fades.enlarger = ease(@fades.enlarger, @enlarger.is_on(), 0.2)
   @fades.lifted = ease(@fades.lifted, @stage is not :dry, 0.12)
 }
@@ -168,6 +171,8 @@ fn World.wanted_tilt(self) -> Vec2 {
 fn World.next_pouring(edit self) -> Pouring? {
   if edit @flood is some(flood) and flood.step() is some(pouring) { return pouring }
   @flood = none
+  if @hand.is_using(:jug) { return Pouring { spout: :jug, at: @hand.at } }
+  if @hand.is_using(:brush) { return Pouring { spout: :brush, at: @brush.at } }
   none
 }
 
