@@ -2,13 +2,14 @@
 import graphics { Extent }
 import shading { Vec2 }
 import ./brush { Brush }
+import ./cell
 import ./currents { Currents }
 import ./tray { Tray }
 
 pub const steps_per_second = 60
 const rounds_per_step = 4
 
-pub type Basin { pub tray: Tray, pub readonly currents: Currents }
+pub type Basin { pub tray: Tray, pub readonly currents: Currents, steps: Size = 0 }
 
 pub fn Basin.new(width: Extent, height: Extent) -> Basin {
   Basin { tray: Tray(width, height), currents: Currents(width, height) }
@@ -22,5 +23,6 @@ pub fn Basin.step(edit self, tilt: Vec2, brush: Brush) {
   }
 
   @currents.stir(brush)
-  @tray.develop(@currents.stirring)
+  @tray.develop(@currents.stirring, cell.rounding_at(@steps))
+  @steps += 1
 }

@@ -110,7 +110,9 @@ fn move(wanted: i32, edit from: Amount, edit to: Amount) {
   to += amount
 }
 
-pub fn Cell.develop(edit self, stirring: Share) {
+// `rounding` is added to the amount before it's rounded down. It should vary from step to step, or
+// else a smooth gray would split into blotches.
+pub fn Cell.develop(edit self, stirring: Share, rounding: Share) {
   // Each unit of silver that darkens turns exactly one unit of fresh developer into a spent one.
   claim old @film.fresh - @film.fresh == @silver - old @silver
   claim @film.spent - old @film.spent == @silver - old @silver
@@ -121,14 +123,20 @@ pub fn Cell.develop(edit self, stirring: Share) {
     == old (not @is_stopped and @silver < @exposure and @film.fresh > 0 and @film.spent < capacity)
 
   if @is_stopped or @silver == @exposure { return }
-  amount = min(min(@pace(stirring), @exposure - @silver), min(@film.fresh, capacity - @film.spent))
+  amount = min(
+    min(@pace(stirring, rounding), @exposure - @silver),
+    min(@film.fresh, capacity - @film.spent),
+  )
   @silver += amount
   @film.fresh -= amount
   @film.spent += amount
 }
 
+// The rounding for a step. Going by the golden ratio spreads it evenly over any run of steps.
+pub fn rounding_at(step: Size) -> Share { i32(step % whole * 2531 % whole) }
+
 // How much silver would darken in one step, if nothing ran out.
-fn Cell.pace(self, stirring: Share) -> i32 {
+fn Cell.pace(self, stirring: Share, rounding: Share) -> i32 {
   claim result > 0
 
   strength = min(@film.fresh, film_volume) / (film_volume / 256)
@@ -137,8 +145,9 @@ fn Cell.pace(self, stirring: Share) -> i32 {
   // quickly.
   progress = @silver * 120 / (@exposure + full_exposure / 5)
   scrubbing = max(stirring - hard_stirring, 0) / 4
-  eagerness = min(1 + progress * progress / 3, 64) + scrubbing
-  max(@exposure - @silver, 0) * strength / 256 * eagerness / 8192 + 1
+  eagerness = min(1 + progress * progress / 2, 64) + scrubbing
+  fine_pace = max(@exposure - @silver, 0) * strength / 512 * eagerness
+  max((fine_pace + rounding) / whole, 1)
 }
 
 // ## Trading

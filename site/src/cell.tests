@@ -8,9 +8,9 @@ fn soaked(exposure: Silver) -> Cell {
 
 // There are 60 steps in a second.
 fn after(take cell: Cell, seconds: Int, stirring: Share) -> Cell {
-  for _ in 0..seconds * 60 {
+  for step in 0..seconds * 60 {
     cell.soak(stirring)
-    cell.develop(stirring)
+    cell.develop(stirring, rounding_at(step))
   }
 
   cell
@@ -43,4 +43,9 @@ test "one drop of stop bath freezes a cell, however much developer follows" {
   cell.pour(:stop_bath, 1)
   cell.pour(:developer, capacity)
   expect after(cell, 10, whole).silver == frozen_at > 0
+}
+
+test "a smooth gray comes up smoothly" {
+  shades = List.filled_by(60, k => after(soaked(i32(14_000 + k * 100)), 7, 70).silver)
+  expect every k in 1..60 { (shades[k] - shades[k - 1]).abs() < 400 }
 }

@@ -64,10 +64,10 @@ pub fn Tray.flow(edit self, currents: Grid<Current>) {
   swap(edit @grid, edit @spare)
 }
 
-pub fn Tray.develop(edit self, stirring: Grid<Share>) {
+pub fn Tray.develop(edit self, stirring: Grid<Share>, rounding: Share) {
   @grid.update((x, y, edit cell) => {
     cell.soak(stirring.at(x, y))
-    cell.develop(stirring.at(x, y))
+    cell.develop(stirring.at(x, y), rounding)
   })
 
   proof cell_by_cell((old self).grid.cells.items(), @grid.cells.items(), :spent, -1)

@@ -17,7 +17,7 @@ fn Tray.take_step(edit self, step: Step) {
     :expose(light) => @expose(Grid.filled(width, height, light))
     :pour(chemical, x, y, amount) => @pour(Stream { chemical, x, y, radius: 2, amount })
     :flow(right, down) => @flow(Grid.filled(width, height, Current { right, down }))
-    :develop(stirring) => @develop(Grid.filled(width, height, stirring))
+    :develop(stirring) => @develop(Grid.filled(width, height, stirring), 0)
   }
 }
 
