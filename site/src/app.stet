@@ -3,6 +3,7 @@ import browser
 import widgets/tooltips
 import ./controls { Controls }
 import ./darkroom
+import ./ledger { Ledger }
 
 view Page() {
   <main class="dark" on.keydown={controls.press_key(event)}>
@@ -17,11 +18,16 @@ view Page() {
       on.pointercancel={darkroom.send(:release)}
     ></canvas>
     <header>
-      <h1>"Rocking the Developing Tray"</h1>
       if darkroom.has_gpu == false {
         <p role="alert">"This page needs a browser that has WebGPU."</p>
+      } else {
+        <p role="status">{darkroom.status.advice()}</p>
       }
     </header>
+    <aside>
+      <h1>"Rocking the Developing Tray"</h1>
+      <Ledger/>
+    </aside>
     <div id="stage"></div>
     <Controls/>
     <tooltips.Tooltips/>

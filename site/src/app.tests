@@ -82,6 +82,17 @@ test "leaves and keys lie on the paper, and can be moved or cleared away" {
 // The green channel shows how dark the picture is, under any of the lamps.
 fn shade(tab: BrowserTab, x: F64, y: F64) -> Int { color(tab, x, y).g }
 
+fn advice(tab: BrowserTab) -> Text { tab.texts(css("header p")).join("") }
+
+fn figure(tab: BrowserTab, label: Str) -> Text {
+  row = tab.texts(css(".ledger dt")).find(label) else panic("the ledger has no {label}")
+  tab.texts(css(".ledger dd"))[row]
+}
+
+fn units(tab: BrowserTab, label: Str) -> Int {
+  figure(tab, label).replace(",", "").to_int() else panic("{label} isn't a number")
+}
+
 test "a still tray draws a halo around a key" {
   set_time_limit(10m)
   tab = open_darkroom()
@@ -107,6 +118,12 @@ test "a still tray draws a halo around a key" {
   look(tab)
   (key, halo, open) = (shade(tab, 52.0, 152.0), shade(tab, 40.0, 148.0), shade(tab, 200.0, 105.0))
   expect key > 140 and halo < open - 25 and 70 < open < 120
+  expect advice(tab).starts_with("Left still, dark areas starve.")
+  expect figure(tab, "Exposure") == "100%" and figure(tab, "In the developer") == "0:13"
+
+  // The jug held 150 steps of 73,507,324 units.
+  expect units(tab, "Spent developer") == units(tab, "Darkened silver") > 400_000_000
+  expect units(tab, "Fresh developer") + units(tab, "Darkened silver") == 150 * 73_507_324
 }
 
 fn expose(tab: BrowserTab) {

@@ -43,7 +43,7 @@ fn Control.is_enabled(self, status: Status) -> Bool {
   match self {
     :leaf | :key | :shuffle | :clear | :arrange | :pen | :expose => status.stage is :dry
     :rock | :keep_rocking => status.stage is not :dry
-    :develop => not status.is_flooding
+    :develop => status.flooding is none
     :brush | :jug | :new_sheet => true
   }
 }

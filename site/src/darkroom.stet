@@ -8,6 +8,7 @@ import ./basin { steps_per_second }
 import ./drawing
 import ./layout { Area }
 import ./status { Status }
+import ./tally { RowTally }
 import ./world { Command, World }
 
 const step_milliseconds = 1000.0 / F64(steps_per_second)
@@ -60,6 +61,10 @@ task play {
       unspent -= step_milliseconds
     }
 
+    if world.stage is :wet and not report.running {
+      report(world.sheet_number, tally.count_rows(world.basin.tray.grid))
+    }
+
     @status = Status.of_world(world)
     graphics.resize_to_display(canvas)
     drawing.draw(
@@ -68,6 +73,14 @@ task play {
       camera_of(vec2(F32(canvas.client_width), F32(canvas.client_height))),
     )
   }
+}
+
+// Reads a count back from the GPU without holding up a frame, and then rests before the next.
+action report(sheet_number: Int, rows: gpu.Buffer<RowTally>) {
+  skip if running
+
+  send(:counted(sheet_number, tally.add_up(await rows.read())))
+  await sleep(200ms)
 }
 
 // The canvas fills the window, and the page's layout leaves a gap in the controls for the tray.

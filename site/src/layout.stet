@@ -27,6 +27,8 @@ pub fn box_distance(from_center: Vec2, size: Vec2, rounding: F32) -> F32 {
   beyond.max(Vec2.zero()).length() + min(max(beyond.x, beyond.y), 0) - rounding
 }
 
+pub fn is_on_paper(place: Vec2) -> Bool { box_distance(place - tray_center, paper_size, 0) < 0 }
+
 // The distance to the nearest point of a line that has these two ends.
 pub fn line_distance(place: Vec2, from: Vec2, to: Vec2) -> F32 {
   along = (place - from).dot(to - from) / max((to - from).length_squared(), 0.0001)

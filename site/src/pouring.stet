@@ -7,7 +7,7 @@ import ./tray { Radius, Stream }
 
 // `amount` is what lands at the middle of the stream in one step.
 pub table Spout   | chemical: Chemical | radius: Radius | amount: Amount {
-  developer_flood | :developer         | 24             | 84_000
+  developer_flood | :developer         | 30             | 52_000
   jug             | :developer         | 11             | 60_000
   brush           | :developer         | 17             | 8_000
 }

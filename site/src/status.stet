@@ -1,5 +1,8 @@
 // What the page says about the world. It's plain data, so the page is only redrawn when it changes.
+import ./cell { Chemical }
 import ./hand { Tool }
+import ./handling { Treatment }
+import ./tally { Tally }
 import ./world { Stage, World }
 
 pub data Status {
@@ -8,7 +11,10 @@ pub data Status {
   keeps_rocking: Bool = false,
   is_exposing: Bool = false,
   percent_exposed: Int = 0,
-  is_flooding: Bool = false,
+  flooding: Chemical? = none,
+  treatment: Treatment = :still,
+  seconds: Int = 0,
+  tally: Tally = Tally {},
 }
 
 pub fn Status.of_world(world: World) -> Status {
@@ -18,6 +24,30 @@ pub fn Status.of_world(world: World) -> Status {
     keeps_rocking: world.keeps_rocking,
     is_exposing: world.enlarger.is_on(),
     percent_exposed: world.enlarger.percent(),
-    is_flooding: world.flood is not none,
+    flooding: world.flood?.chemical,
+    treatment: world.treatment(),
+    seconds: world.handling.seconds(),
+    tally: world.tally,
   }
+}
+
+// A sentence or two on what's happening, or on what to do next.
+pub fn Status.advice(self) -> Str {
+  match @stage {
+    :dry if @is_exposing => "The enlarger is on. Anything that moves now will leave a ghost."
+    :dry if @percent_exposed == 0 =>
+      "Arrange leaves and keys on the paper, or draw a shape. Then expose it."
+    :dry => "The picture is there, but hidden. Flood it with developer, or paint some on."
+    :wet if @percent_exposed == 0 =>
+      "No light reached this paper, so it will stay white. Try a new sheet."
+    :wet if @treatment is :still and @seconds < 6 =>
+      "The developer is soaking in. Press a side of the tray to rock it, or leave it be."
+    :wet => lesson(@treatment)
+  }
+}
+
+table lesson(treatment: Treatment) -> Str {
+  :still   => "Left still, dark areas starve. Their edges borrow from the pale areas, and halos grow."
+  :rocked  => "Rocking sweeps spent developer away, so every part darkens evenly."
+  :brushed => "Each bristle scrubs in fresh developer, and leaves a streak."
 }

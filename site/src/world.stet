@@ -6,11 +6,13 @@ import ./brush { Brush }
 import ./cell { Chemical }
 import ./enlarger { Enlarger }
 import ./hand { Hand, Tool }
+import ./handling { Handling, Treatment }
 import ./jug { Jug }
 import ./layout { columns, rows }
 import ./pouring { Flood, Pouring }
 import ./rocking
 import ./sheet { Sheet }
+import ./tally { Tally }
 
 // The paper is dry until the first liquid lands, and it can only be exposed while it's dry.
 pub type Stage = dry | wet
@@ -29,6 +31,7 @@ pub type Command =
   | flood(Chemical)
   | keep_rocking(Bool)
   | new_sheet
+  | counted(sheet_number: Int, tally: Tally)
 
 // These ease between 0.0 and 1.0: the enlarger's brightness, and how far the things have been
 // lifted off the paper.
@@ -46,6 +49,9 @@ pub type World {
   pub readonly brush: Brush = Brush {},
   pub readonly jug: Jug = Jug {},
   pub readonly flood: Flood? = none,
+  pub readonly handling: Handling,
+  pub readonly tally: Tally = Tally {},
+  pub readonly sheet_number: Int = 0,
   pub readonly fades: Fades = Fades {},
   pub readonly steps: Int = 0,
 }
@@ -56,6 +62,7 @@ pub fn World.new(seed: Int) -> World {
     sheet: Sheet(5),
     enlarger: Enlarger(),
     basin: Basin(columns, rows),
+    handling: Handling(),
   }
 }
 
@@ -75,6 +82,7 @@ pub fn World.obey(edit self, command: Command) {
     :flood(chemical) => @flood = Flood(chemical)
     :keep_rocking(is_on) => @keeps_rocking = is_on
     :new_sheet => @start_new_sheet()
+    :counted(sheet_number, tally) => @note(sheet_number, tally)
   }
 }
 
@@ -134,10 +142,19 @@ fn World.start_new_sheet(edit self) {
   @sheet.replace_paper()
   @basin = Basin(columns, rows)
   @enlarger = Enlarger()
+  @handling = Handling()
+  @tally = Tally {}
+  @sheet_number += 1
   @flood = none
   @keeps_rocking = false
   @stage = :dry
   @choose(:arrange)
+}
+
+// A count takes a while to come back from the GPU, so it may be of a sheet that has gone.
+fn World.note(edit self, sheet_number: Int, tally: Tally) {
+  if sheet_number != @sheet_number { return }
+  @tally = tally
 }
 
 // ## Time
@@ -154,13 +171,22 @@ pub fn World.step(edit self) {
   }
 
   @tilt = @tilt.mix(@wanted_tilt(), 0.12)
-  if @stage is :wet { @basin.step(@tilt, @brush) }
+  if @stage is :wet {
+    @basin.step(@tilt, @brush)
+    @handling.add_step(@treatment())
+  }
+
   @fades.enlarger = ease(@fades.enlarger, @enlarger.is_on(), 0.2)
   @fades.lifted = ease(@fades.lifted, @stage is not :dry, 0.12)
 }
 
 // An F32 would lose its fractions after hours, so this starts again every hour.
 pub fn World.seconds(self) -> F32 { F32(@steps % (3600 * steps_per_second)) / steps_per_second }
+
+pub fn World.treatment(self) -> Treatment {
+  if @hand.is_using(:brush) { return :brushed }
+  if @keeps_rocking or @hand.is_using(:rock) or @tilt.length() > 0.01 { :rocked } else { :still }
+}
 
 fn World.wanted_tilt(self) -> Vec2 {
   if @stage is :dry { return Vec2.zero() }

@@ -1,0 +1,24 @@
+// The figures beside the tray.
+import ./darkroom
+
+pub view Ledger() {
+  live status = darkroom.status
+
+  <dl class="ledger">
+    <Entry label="Exposure" figure="{@status.percent_exposed}%"/>
+    <Entry
+      label="In the developer"
+      figure="{@status.seconds / 60}:{(@status.seconds % 60).zero_pad(2)}"
+    />
+    <Entry label="Fresh developer" figure={@status.tally.fresh.with_commas()}/>
+    <Entry label="Spent developer" figure={@status.tally.spent.with_commas()}/>
+    <Entry label="Darkened silver" figure={@status.tally.silver.with_commas()}/>
+  </dl>
+}
+
+view Entry(label: Str, figure: Str) {
+  <div>
+    <dt>{label}</dt>
+    <dd>{figure}</dd>
+  </div>
+}
