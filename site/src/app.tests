@@ -1,4 +1,4 @@
-import test_tabs { BrowserTab, TestColor, css, open_blank_tab, wait }
+import test_tabs { BrowserTab, TestColor, css, becomes_true, open_blank_tab, wait }
 
 with test_tabs
 
@@ -34,6 +34,7 @@ fn color(tab: BrowserTab, x: F64, y: F64) -> TestColor {
 }
 
 fn is_paper(seen: TestColor) -> Bool { seen.r > 180 and seen.g > 110 and seen.b < seen.g }
+fn is_neutral(seen: TestColor) -> Bool { seen.b * 5 > seen.r * 4 }
 fn is_tray(seen: TestColor) -> Bool { seen.r > 80 and seen.g < 60 }
 
 test "paper lies in a red tray on a dark bench" {
@@ -93,7 +94,7 @@ fn units(tab: BrowserTab, label: Str) -> Int {
   figure(tab, label).replace(",", "").to_int() else panic("{label} isn't a number")
 }
 
-test "a still tray draws a halo around a key" {
+test "a still tray draws a halo around a key, and stop bath keeps it" {
   set_time_limit(10m)
   tab = open_darkroom()
   tab.click("Expose")
@@ -124,6 +125,22 @@ test "a still tray draws a halo around a key" {
   // The jug held 150 steps of 73,507,324 units.
   expect units(tab, "Spent developer") == units(tab, "Darkened silver") > 400_000_000
   expect units(tab, "Fresh developer") + units(tab, "Darkened silver") == 150 * 73_507_324
+
+  // The stop bath starts in the middle, which turns cool while the corners are still amber.
+  tab.click("Stop bath")
+  wait(700ms)
+  look(tab)
+  expect is_neutral(color(tab, 128.0, 135.0)) and not is_neutral(color(tab, 261.0, 30.0))
+  expect advice(tab) == "Wherever the stop bath reaches, the picture is frozen."
+
+  expect becomes_true(8s, () => figure(tab, "Stopped") == "100%")
+  frozen = units(tab, "Darkened silver")
+  tab.click("Keep rocking")
+  wait(1500ms)
+  look(tab)
+  expect units(tab, "Darkened silver") == frozen
+  expect is_neutral(color(tab, 144.0, 23.0)) and color(tab, 144.0, 23.0).b > 170
+  expect advice(tab).starts_with("The stop bath has reached everywhere")
 }
 
 fn expose(tab: BrowserTab) {

@@ -15,9 +15,11 @@ table Control  | label: Str     | keys: Str | icon: icons.Drawing   | tip: Str {
   rock         | "Rock"         | "3"       | icons.move_horizontal | "Press on a side of the tray to tip it"
   brush        | "Brush"        | "4"       | icons.paintbrush      | "Sweep fresh developer over the paper"
   jug          | "Jug"          | "5"       | icons.beaker          | "Hold to pour developer where you like"
+  dropper      | "Dropper"      | "6"       | icons.pipette         | "Hold to drip stop bath on one place"
   keep_rocking | "Keep rocking" | "r"       | icons.waves           | "Have the tray rock by itself"
   expose       | "Expose"       | "e"       | icons.lightbulb       | "Switch the enlarger on or off"
   develop      | "Develop"      | "d"       | icons.flask_conical   | "Flood the tray with developer"
+  stop         | "Stop bath"    | "s"       | icons.snowflake       | "Freeze the whole print"
   new_sheet    | "New sheet"    | "n"       | icons.file            | "Start again, with the same things"
 }
 
@@ -32,9 +34,11 @@ fn Control.command(self, status: Status) -> Command {
     :rock => :choose(:rock)
     :brush => :choose(:brush)
     :jug => :choose(:jug)
+    :dropper => :choose(:dropper)
     :keep_rocking => :keep_rocking(not status.keeps_rocking)
     :expose => :switch_enlarger
     :develop => :flood(:developer)
+    :stop => :flood(:stop_bath)
     :new_sheet => :new_sheet
   }
 }
@@ -42,7 +46,8 @@ fn Control.command(self, status: Status) -> Command {
 fn Control.is_enabled(self, status: Status) -> Bool {
   match self {
     :leaf | :key | :shuffle | :clear | :arrange | :pen | :expose => status.stage is :dry
-    :rock | :keep_rocking => status.stage is not :dry
+    :stop => status.stage is :wet and status.flooding != :stop_bath
+    :rock | :dropper | :keep_rocking => status.stage is not :dry
     :develop => status.flooding is none
     :brush | :jug | :new_sheet => true
   }
@@ -75,10 +80,10 @@ pub view Controls() {
       <Group label="Things" controls={[Control.leaf, :key, :shuffle, :clear]}/>
       <Group label="Tools" controls={[Control.arrange, :pen, :brush, :jug]}/>
     } else {
-      <Group label="Tools" controls={[Control.rock, :brush, :jug]}/>
+      <Group label="Tools" controls={[Control.rock, :brush, :jug, :dropper]}/>
       <Group label="Rocking" controls={[Control.keep_rocking]}/>
     }
-    <Group label="Steps" controls={[Control.expose, :develop, :new_sheet]}/>
+    <Group label="Steps" controls={[Control.expose, :develop, :stop, :new_sheet]}/>
   </footer>
 }
 

@@ -61,7 +61,7 @@ task play {
       unspent -= step_milliseconds
     }
 
-    if world.stage is :wet and not report.running {
+    if world.stage is not :dry and not report.running {
       report(world.sheet_number, tally.count_rows(world.basin.tray.grid))
     }
 

@@ -4,6 +4,7 @@ import gpu
 import graphics { Frame, RenderPass }
 import shading { Camera2d, Quad, Rgb, black, rgb }
 import ./layout { paper_size, tray_center }
+import ./film
 import ./lighting { Lighting }
 import ./liquid
 import ./picture
@@ -17,7 +18,7 @@ pub fn draw(world: World, canvas: HTMLCanvasElement, camera: Camera2d) {
   time = world.seconds()
   lighting = Lighting {
     enlarger: world.fades.enlarger,
-    room: 0,
+    room: world.fades.room,
     pixel: camera.size.y / F32(frame.height),
   }
 
@@ -25,6 +26,7 @@ pub fn draw(world: World, canvas: HTMLCanvasElement, camera: Camera2d) {
     lighting,
     tilt: world.tilt,
     surface: liquid.render_surface(edit frame, world.basin, time),
+    film: film.render(edit frame, world.basin.tray),
     silver: picture.render_silver(edit frame, world.basin.tray),
   }
 

@@ -8,6 +8,7 @@ pub table Tool | needs_dry_paper: Bool {
   rock         | false
   brush        | false
   jug          | false
+  dropper      | false
 }
 
 pub data Hand { tool: Tool = :arrange, at: Vec2 = tray_center, is_down: Bool = false }

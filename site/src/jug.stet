@@ -1,19 +1,18 @@
-// The glass jug, seen from above as it's tipped.
+// The glass jug or dropper, seen from above as it pours.
 import shading { Quad, Rgb, Rgba, Vec2, black, direction, exp, fract, rgb, sin, smoothstep, vec2 }
-import ./cell { Chemical }
 import ./layout { box_distance }
 import ./lighting { Lighting, shadow_direction }
-import ./pouring { Pouring }
+import ./pouring { Pouring, Spout }
 
 // From where its stream lands, the jug lies this way.
 const away: Vec2 = vec2(0.8, -0.6)
 
 // `presence` rises to 1.0 while it pours, and falls back to 0.0 as it's taken away.
-pub data Jug { at: Vec2 = Vec2.zero(), chemical: Chemical = :developer, presence: F32 = 0 }
+pub data Jug { at: Vec2 = Vec2.zero(), spout: Spout = :jug, presence: F32 = 0 }
 
 pub fn Jug.follow(edit self, pouring: Pouring?) {
   if pouring is some(now) and now.spout is not :brush {
-    (@at, @chemical) = (now.at, now.spout.chemical)
+    (@at, @spout) = (now.at, now.spout)
     @presence = min(@presence + 0.12, 1)
   } else {
     @presence = max(@presence - 0.05, 0)
@@ -25,11 +24,15 @@ pub fn Jug.quad(self) -> Quad { Quad.square(@at + away * 50, 72) }
 // The jug over its shadow, as a premultiplied color.
 pub fn Jug.color_at(self, place: Vec2, time: F32, lighting: Lighting) -> Rgba {
   at = @local(place)
-  contents = if @chemical is :developer { rgb(0.55, 0.36, 0.1) } else { rgb(0.3, 0.62, 0.8) }
+  contents = if @spout.chemical is :developer { rgb(0.55, 0.36, 0.1) } else { rgb(0.3, 0.62, 0.8) }
+  light = lighting.at(place).opaque()
+  if @spout is :dropper {
+    return dropper_at(at, contents, lighting) * light * @presence
+  }
+
   shadow = black.with_alpha(smoothstep(7, -5, outline(@local(place - shadow_direction * 17))) * 0.3)
   glass = glass_at(at, contents, time, lighting) * lighting.coverage(outline(at))
   stream = stream_at(at, contents, time, lighting) * smoothstep(0.8, 1, @presence)
-  light = lighting.at(place).opaque()
   layer(stream * light, layer(glass * light, shadow)) * @presence
 }
 
@@ -72,4 +75,14 @@ fn stream_at(at: Vec2, contents: Rgb, time: F32, lighting: Lighting) -> Rgba {
   cover =
     lighting.coverage(across.abs() - width) * smoothstep(-2, 3, at.x) * smoothstep(20, 15, at.x)
   (contents + exp((across + 0.5).powi(2) * -3) * (0.8 + twist * 0.3)).opaque() * (cover * 0.8)
+}
+
+// A glass tube that narrows to its tip, with a rubber bulb at the far end.
+fn dropper_at(at: Vec2, contents: Rgb, lighting: Lighting) -> Rgba {
+  tube = max(at.y.abs() - 0.8 - smoothstep(3, 16, at.x) * 1.9, (at.x - 24).abs() - 22)
+  bulb = box_distance(at - vec2(54, 0), vec2(24, 8 + smoothstep(46, 56, at.x) * 3), 4)
+  shine = exp((at.y + 1.2).powi(2) * -2)
+  glass = (contents + shine * 0.8).opaque() * (lighting.coverage(tube) * 0.8)
+  rubber = (rgb(0.03, 0.03, 0.04) + shine * 0.12).opaque() * lighting.coverage(bulb)
+  layer(rubber, glass)
 }

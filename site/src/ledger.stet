@@ -13,6 +13,7 @@ pub view Ledger() {
     <Entry label="Fresh developer" figure={@status.tally.fresh.with_commas()}/>
     <Entry label="Spent developer" figure={@status.tally.spent.with_commas()}/>
     <Entry label="Darkened silver" figure={@status.tally.silver.with_commas()}/>
+    <Entry label="Stopped" figure="{@status.tally.percent_stopped()}%"/>
   </dl>
 }
 

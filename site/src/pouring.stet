@@ -10,6 +10,8 @@ pub table Spout   | chemical: Chemical | radius: Radius | amount: Amount {
   developer_flood | :developer         | 30             | 52_000
   jug             | :developer         | 11             | 60_000
   brush           | :developer         | 17             | 8_000
+  stop_flood      | :stop_bath         | 32             | 900
+  dropper         | :stop_bath         | 4              | 400
 }
 
 pub data Pouring { spout: Spout, at: Vec2 }
@@ -37,10 +39,21 @@ pub fn Flood.new(chemical: Chemical) -> Flood { Flood { chemical } }
 pub fn Flood.step(edit self) -> Pouring? {
   @steps += 1
   seconds = F32(@steps) / steps_per_second
-  if seconds > developer_seconds { return none }
-  progress = seconds / developer_seconds
-  Pouring {
-    spout: :developer_flood,
-    at: tray_center + vec2(progress * 150 - 70, sin(progress * 5 + 1.5) * 26),
+  match @chemical {
+    :developer => sweep(seconds / developer_seconds)
+    :stop_bath => circle(seconds)
   }
+}
+
+fn sweep(progress: F32) -> Pouring? {
+  if progress > 1 { return none }
+  at = tray_center + vec2(progress * 150 - 70, sin(progress * 5 + 1.5) * 26)
+  Pouring { spout: :developer_flood, at }
+}
+
+// Stop bath goes in gently, since a splash would develop whatever it hadn't reached yet. It spirals
+// outward, and goes on until the world sees that the whole sheet has been stopped.
+fn circle(seconds: F32) -> Pouring {
+  reach = vec2(100, 66) * min(0.2 + seconds * 0.7, 1)
+  Pouring { spout: :stop_flood, at: tray_center + direction(seconds * 2.1 + 2) * reach }
 }

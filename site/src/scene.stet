@@ -1,6 +1,7 @@
 // The bench, and the enamel tray that stands on it.
 import graphics { Texture }
 import shading { Rgb, Vec2, exp, floor, fract, noise, rgb, sin, smoothstep, vec2 }
+import ./film { film_at }
 import ./layout { box_distance, paper_size, rim_width, tray_center, tray_size }
 import ./lighting { Lighting, shadow_direction }
 import ./liquid { surface_at }
@@ -11,7 +12,7 @@ const enamel: Rgb = rgb(0.34, 0.045, 0.04)
 const lip_enamel: Rgb = rgb(0.2, 0.025, 0.025)
 const lip_width: F32 = 4
 
-pub data Scene { lighting: Lighting, tilt: Vec2, surface: Texture, silver: Texture }
+pub data Scene { lighting: Lighting, tilt: Vec2, surface: Texture, film: Texture, silver: Texture }
 
 pub fn Scene.color_at(self, sheet: Sheet, seen: Vec2) -> Rgb {
   place = on_tilted_tray(seen, @tilt)
@@ -90,5 +91,6 @@ fn Scene.floor_at(self, sheet: Sheet, place: Vec2) -> Rgb {
     smoothstep(2.5, -1.5, box_distance(place - tray_center - shadow_direction * 1.3, paper_size, 1))
   bare = enamel * ((1 + rib * 0.3) * (1 - paper_shadow * 0.55))
   paper = picture.color_at(sheet, @silver, place)
-  bare.mix(paper, @lighting.coverage(beyond_paper)) * @lighting.at(place) * wall_shade(place)
+  color = bare.mix(paper, @lighting.coverage(beyond_paper))
+  film_at(@film, place).light(color, place, @lighting) * wall_shade(place)
 }

@@ -38,6 +38,9 @@ pub fn Status.advice(self) -> Str {
     :dry if @percent_exposed == 0 =>
       "Arrange leaves and keys on the paper, or draw a shape. Then expose it."
     :dry => "The picture is there, but hidden. Flood it with developer, or paint some on."
+    :finished => "The stop bath has reached everywhere, and nothing can change this print now."
+    :wet if @flooding == :stop_bath => "Wherever the stop bath reaches, the picture is frozen."
+    :wet if @tool is :dropper => "Each drop of stop bath freezes a patch, while the rest goes on."
     :wet if @percent_exposed == 0 =>
       "No light reached this paper, so it will stay white. Try a new sheet."
     :wet if @treatment is :still and @seconds < 6 =>

@@ -19,7 +19,7 @@ pub data Current { right: Speed = 0, down: Speed = 0 }
 // draws halos. Acid spreads faster than developer does.
 const bath_mixing = 60
 const film_mixing = 260
-const stop_mixing = 200
+const stop_mixing = 700
 
 // The bath drags the film along, this many times slower than itself.
 const film_lag = 16

@@ -15,7 +15,8 @@ import ./sheet { Sheet }
 import ./tally { Tally }
 
 // The paper is dry until the first liquid lands, and it can only be exposed while it's dry.
-pub type Stage = dry | wet
+// It's finished when stop bath has reached all of it.
+pub type Stage = dry | wet | finished
 
 // Places are in cells.
 pub type Command =
@@ -33,9 +34,9 @@ pub type Command =
   | new_sheet
   | counted(sheet_number: Int, tally: Tally)
 
-// These ease between 0.0 and 1.0: the enlarger's brightness, and how far the things have been
-// lifted off the paper.
-pub data Fades { enlarger: F32 = 0, lifted: F32 = 0 }
+// These ease between 0.0 and 1.0: the brightness of the enlarger and the room, and how far the
+// things have been lifted off the paper.
+pub data Fades { enlarger: F32 = 0, room: F32 = 0, lifted: F32 = 0 }
 
 pub type World {
   pub readonly stage: Stage = :dry,
@@ -155,6 +156,9 @@ fn World.start_new_sheet(edit self) {
 fn World.note(edit self, sheet_number: Int, tally: Tally) {
   if sheet_number != @sheet_number { return }
   @tally = tally
+  if tally.percent_stopped() < 100 { return }
+  @stage = :finished
+  if @flood?.chemical == :stop_bath { @flood = none }
 }
 
 // ## Time
@@ -171,11 +175,9 @@ pub fn World.step(edit self) {
   }
 
   @tilt = @tilt.mix(@wanted_tilt(), 0.12)
-  if @stage is :wet {
-    @basin.step(@tilt, @brush)
-    @handling.add_step(@treatment())
-  }
-
+  if @stage is not :dry { @basin.step(@tilt, @brush) }
+  if @stage is :wet and @flood?.chemical != :stop_bath { @handling.add_step(@treatment()) }
+  @fades.room = ease(@fades.room, @stage is :finished, if @stage is :dry { 0.3 } else { 0.05 })
   @fades.enlarger = ease(@fades.enlarger, @enlarger.is_on(), 0.2)
   @fades.lifted = ease(@fades.lifted, @stage is not :dry, 0.12)
 }
@@ -198,6 +200,7 @@ fn World.next_pouring(edit self) -> Pouring? {
   if edit @flood is some(flood) and flood.step() is some(pouring) { return pouring }
   @flood = none
   if @hand.is_using(:jug) { return Pouring { spout: :jug, at: @hand.at } }
+  if @hand.is_using(:dropper) { return Pouring { spout: :dropper, at: @hand.at } }
   if @hand.is_using(:brush) { return Pouring { spout: :brush, at: @brush.at } }
   none
 }
