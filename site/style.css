@@ -2,65 +2,110 @@
 
 @palette { color: #f59e42; gray: warm }
 
-:root { --font-heading: "Iowan Old Style", Palatino, Georgia, serif; }
+:root {
+  --font-heading: "Iowan Old Style", Palatino, Georgia, serif;
+  --cream: #f6dfc8;
+  --amber: #ffc27d;
+  --dim: #d1b298;
+  --panel: #120705cc;
+  --edge: #f6dfc826;
+}
+
 html, body { height: 100%; overflow: hidden; background: #0d0504; }
 
+/* The canvas fills the window, and the tray is drawn wherever the stage is. */
 #bench { position: fixed; inset: 0; width: 100%; height: 100%; touch-action: none; }
+#stage { grid-area: stage; pointer-events: none; }
 
 main {
   position: fixed;
   inset: 0;
   display: grid;
   grid-template:
-    "header aside" auto
+    "header aside" 2.8rem
     "stage  aside" minmax(0, 1fr)
     "footer aside" auto
-    / minmax(0, 1fr) 15rem;
-  column-gap: 1rem;
-  padding: 0.75rem 1rem;
-  color: #f6dfc8;
+    / minmax(0, 1fr) clamp(15rem, 24vw, 24rem);
+  gap: 0.3rem 1.25rem;
+  padding: 0.6rem 1.25rem 0.75rem;
+  color: var(--cream);
+  user-select: none;
 }
 
-/* It keeps its height whatever it says, so that the tray never jumps. */
-main > header {
-  grid-area: header;
-  position: relative;
-  display: grid;
-  place-items: center;
-  height: 2.6rem;
-  pointer-events: none;
-}
+main > header { grid-area: header; position: relative; display: grid; place-items: center; pointer-events: none; }
+main > header p { margin: 0; font: italic 1.15rem/1.15 var(--font-heading); text-align: center; }
 
-header p { margin: 0; font: italic 1.15rem/1.15 var(--font-heading); text-align: center; }
+main > footer { grid-area: footer; position: relative; display: flex; justify-content: center; gap: 0.6rem; }
 
-aside { grid-area: aside; position: relative; display: flex; flex-direction: column; gap: 0.8rem; min-height: 0; }
-h1 { margin: 0.3rem 0 0; font-size: 1.6rem; font-weight: 500; line-height: 1.1; color: #ffc27d; }
+aside { grid-area: aside; position: relative; display: flex; flex-direction: column; gap: 1rem; min-height: 0; }
+h1 { margin: 0.6rem 0 0; font-size: 1.6rem; font-weight: 500; line-height: 1.1; color: var(--amber); }
 
-.ledger { display: grid; gap: 0.15rem; margin: 0; font-size: 0.8rem; }
+/* Buttons */
+
+.group { display: flex; gap: 2px; padding: 3px; border: 1px solid var(--edge); border-radius: 0.7rem; background: var(--panel); }
+.steps { display: grid; grid-template-columns: 1fr 1fr; gap: 0.4rem; }
+
+.control { padding-inline: 0.6rem; color: inherit; background: none; box-shadow: none; white-space: nowrap; }
+.steps .control { min-height: 2.6rem; border: 1px solid var(--edge); background: var(--panel); }
+.control:hover:enabled { background: #4a2a18; }
+.control[aria-pressed="true"]:enabled { color: var(--amber); background: #573010; }
+.control.next:enabled { color: #2a1204; background: var(--amber); }
+
+/* The ledger */
+
+.ledger { display: grid; gap: 0.15rem; margin: 0; font-size: 0.82rem; }
 .ledger div { display: flex; justify-content: space-between; }
-.ledger dt { font-size: inherit; font-weight: 400; color: #d1b298; }
+.ledger dt { font-size: inherit; font-weight: 400; color: var(--dim); }
 .ledger dd { margin: 0; font-variant-numeric: tabular-nums; }
 
-#stage { grid-area: stage; pointer-events: none; }
+/* Prints hang from a line, each by a wooden peg. */
 
-main > footer {
-  grid-area: footer;
-  position: relative;
-  display: flex;
-  flex-wrap: wrap;
-  justify-content: center;
-  gap: 0.4rem 0.6rem;
+.prints { display: grid; grid-template-columns: 1fr 1fr; align-content: start; min-height: 0; overflow: hidden auto; scrollbar-width: thin; }
+.prints > p { grid-column: 1 / -1; margin: 0.5rem 0; padding-top: 0.8rem; border-top: 1px solid #a08462; font: italic 0.95rem var(--font-heading); color: var(--dim); }
+
+.print { position: relative; display: block; padding: 1rem 0.4rem 0.4rem; color: var(--dim); text-align: center; align-self: start; }
+.print::before { content: ""; position: absolute; inset: 0.5rem 0 auto; border-top: 1px solid #a08462; }
+.print::after { content: ""; position: absolute; top: 0.1rem; left: calc(50% - 3px); width: 6px; height: 1.3rem; border-radius: 1px; background: #c9975a; box-shadow: 1px 1px 2px #000a; }
+.print canvas { display: block; width: 100%; height: auto; box-shadow: 2px 4px 8px #000b; transform-origin: top; animation: swing 2.5s ease-out; }
+.print small { display: block; margin-top: 0.25rem; font-size: 0.72rem; line-height: 1.2; color: inherit; }
+
+@keyframes swing {
+  0% { rotate: 12deg; opacity: 0; }
+  25% { rotate: -6deg; opacity: 1; }
+  50% { rotate: 3deg; }
+  75% { rotate: -1deg; }
 }
 
-.group {
-  display: flex;
-  gap: 2px;
-  padding: 3px;
-  border: 1px solid #f6dfc81f;
-  border-radius: 0.7rem;
-  background: #120705cc;
+@media (prefers-reduced-motion: reduce) {
+  .print canvas { animation: none; }
 }
 
-.group button { color: inherit; }
-.group button:hover:enabled { background: #f6dfc81a; }
-.group button[aria-pressed="true"]:enabled { color: #ffc27d; background: #f59e4238; }
+dialog.enlargement { width: min(94vw, 105vh); max-width: none; padding: 1rem; }
+.enlargement canvas { display: block; width: 100%; height: auto; }
+.enlargement footer { display: flex; align-items: center; gap: 0.5rem; margin: 0.75rem 0 0; }
+.enlargement footer p { flex: 1; margin: 0; }
+
+@media (max-width: 960px) {
+  .group .control span { display: none; }
+}
+
+/* On a phone, the side panel goes under the tray. */
+@media (max-aspect-ratio: 1) {
+  main {
+    grid-template: "header" 4rem "stage" min(78vw, 52vh) "footer" auto "aside" minmax(0, 1fr) / minmax(0, 1fr);
+    padding: 0.4rem 0.6rem;
+  }
+
+  main > header p { font-size: 1rem; }
+  aside { gap: 0.6rem; padding-top: 0.3rem; }
+  h1 { order: 1; margin: auto 0 0; font-size: 1rem; text-align: center; }
+  .steps { grid-template-columns: repeat(4, 1fr); }
+  .steps .control { flex-direction: column; gap: 0; height: auto; padding: 0.3rem 0; }
+  .prints { grid-template-columns: repeat(3, 1fr); }
+}
+
+/* A short window scrolls the whole side panel. */
+@media (max-height: 560px) {
+  aside { overflow-y: auto; }
+  .prints { flex: none; }
+}

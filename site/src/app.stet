@@ -1,9 +1,10 @@
 // The page: a canvas that fills the window, with the controls laid over it.
 import browser
 import widgets/tooltips
-import ./controls { Controls }
+import ./controls { Steps, Toolbar }
 import ./darkroom
 import ./ledger { Ledger }
+import ./prints { DryingLine }
 
 view Page() {
   <main class="dark" on.keydown={controls.press_key(event)}>
@@ -26,10 +27,12 @@ view Page() {
     </header>
     <aside>
       <h1>"Rocking the Developing Tray"</h1>
+      <Steps/>
       <Ledger/>
+      <DryingLine/>
     </aside>
     <div id="stage"></div>
-    <Controls/>
+    <Toolbar/>
     <tooltips.Tooltips/>
   </main>
 }

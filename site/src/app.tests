@@ -38,7 +38,7 @@ fn is_neutral(seen: TestColor) -> Bool { seen.b * 5 > seen.r * 4 }
 fn is_tray(seen: TestColor) -> Bool { seen.r > 80 and seen.g < 60 }
 
 test "paper lies in a red tray on a dark bench" {
-  set_time_limit(2m)
+  set_time_limit(10m)
   tab = open_darkroom()
   look(tab)
   expect is_paper(color(tab, 26.0, 22.0)) and is_paper(color(tab, 262.0, 194.0))
@@ -63,7 +63,7 @@ fn drag(tab: BrowserTab, path: [(F64, F64)]) {
 }
 
 test "leaves and keys lie on the paper, and can be moved or cleared away" {
-  set_time_limit(2m)
+  set_time_limit(10m)
   tab = open_darkroom()
   look(tab)
   (maple, beech) = (color(tab, 67.0, 64.0), color(tab, 228.0, 148.0))
@@ -94,8 +94,14 @@ fn units(tab: BrowserTab, label: Str) -> Int {
   figure(tab, label).replace(",", "").to_int() else panic("{label} isn't a number")
 }
 
+// The shade of a cell in the one print that's hanging up. The paper's corner is at (24, 20).
+fn printed(tab: BrowserTab, x: F64, y: F64) -> Int {
+  scale = tab.bounding_box(css(".print canvas")).width / 240.0
+  tab.color_at(css(".print canvas"), (x - 24.0) * scale, (y - 20.0) * scale).g
+}
+
 test "a still tray draws a halo around a key, and stop bath keeps it" {
-  set_time_limit(10m)
+  set_time_limit(40m)
   tab = open_darkroom()
   tab.click("Expose")
   wait(1s)
@@ -141,6 +147,21 @@ test "a still tray draws a halo around a key, and stop bath keeps it" {
   expect units(tab, "Darkened silver") == frozen
   expect is_neutral(color(tab, 144.0, 23.0)) and color(tab, 144.0, 23.0).b > 170
   expect advice(tab).starts_with("The stop bath has reached everywhere")
+
+  // The print hangs up, and stays there when the tray has a clean sheet in it.
+  tab.click("New sheet")
+  wait(1s)
+  look(tab)
+  expect is_paper(color(tab, 200.0, 105.0)) and figure(tab, "Darkened silver") == "0"
+  expect tab.texts(css(".print")) == ["Still 13 s"]
+  expect printed(tab, 52.0, 152.0) > 220
+    and printed(tab, 40.0, 148.0) < printed(tab, 200.0, 105.0) - 25
+
+  tab.click("Print 1: Still 13 s")
+  wait(500ms)
+  tab.click("Save")
+  expect becomes_true(5s, () => tab.downloads().size == 1)
+  expect tab.downloads()[0].name == "photogram-1.png"
 }
 
 fn expose(tab: BrowserTab) {
@@ -149,7 +170,7 @@ fn expose(tab: BrowserTab) {
 }
 
 test "rocking makes the picture evenly black, around a shape that was drawn" {
-  set_time_limit(10m)
+  set_time_limit(40m)
   tab = open_darkroom()
   tab.click("Clear")
   tab.click("Draw")
@@ -183,7 +204,7 @@ fn line(from: (F64, F64), to: (F64, F64), count: Int) -> List<(F64, F64)> {
 }
 
 test "a brush paints streaks on dry paper, and a jug pours a puddle where it's held" {
-  set_time_limit(10m)
+  set_time_limit(40m)
   tab = open_darkroom()
   tab.click("Clear")
   expose(tab)

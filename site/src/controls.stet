@@ -1,4 +1,4 @@
-// The buttons under the tray. Each has a key, and a tooltip that names it.
+// The buttons. Each has a key, and a tooltip that names it.
 import icons { Icon }
 import widgets/shortcuts
 import ./darkroom
@@ -74,34 +74,55 @@ pub fn press_key(event: KeyEvent) {
   if @listener.press(event, usable) is some(control) { use(control) }
 }
 
-pub view Controls() {
+// The step that someone who's new to this would want next.
+fn next_step(status: Status) -> Control? {
+  match status.stage {
+    :dry => if status.percent_exposed == 0 or status.is_exposing { :expose } else { :develop }
+    :wet if status.percent_exposed == 0 => :new_sheet
+    :wet => if status.seconds >= 14 { :stop } else { none }
+    :finished => :new_sheet
+  }
+}
+
+pub view Steps() {
+  <div class="steps" role="group" aria-label="Steps">
+    for control in [Control.expose, :develop, :stop, :new_sheet] { <Button control={control}/> }
+  </div>
+}
+
+pub view Toolbar() {
   <footer>
     if darkroom.status.stage is :dry {
-      <Group label="Things" controls={[Control.leaf, :key, :shuffle, :clear]}/>
       <Group label="Tools" controls={[Control.arrange, :pen, :brush, :jug]}/>
+      <Group label="Things" controls={[Control.leaf, :key, :shuffle, :clear]}/>
     } else {
       <Group label="Tools" controls={[Control.rock, :brush, :jug, :dropper]}/>
-      <Group label="Rocking" controls={[Control.keep_rocking]}/>
+      <Group label="Switches" controls={[Control.keep_rocking]}/>
     }
-    <Group label="Steps" controls={[Control.expose, :develop, :stop, :new_sheet]}/>
   </footer>
 }
 
 view Group(label: Str, controls: [Control]) {
   <div class="group" role="group" aria-label={label}>
-    for control in controls {
-      <button
-        class="ghost"
-        disabled={not control.is_enabled(darkroom.status)}
-        aria-pressed={control.is_pressed(darkroom.status)}
-        data-tip={control.tip}
-        data-tip-keys={control.keys.upper_ascii()}
-        data-tip-side="top"
-        on.click={use(control)}
-      >
-        <Icon name={control.icon}/>
-        <span>{control.label}</span>
-      </button>
-    }
+    for control in controls { <Button control={control}/> }
   </div>
+}
+
+view Button(control: Control) {
+  live status = darkroom.status
+
+  <button
+    class="control"
+    class.next={next_step(@status) == control}
+    disabled={not control.is_enabled(@status)}
+    aria-label={control.label}
+    aria-pressed={control.is_pressed(@status)}
+    data-tip={control.tip}
+    data-tip-keys={control.keys.upper_ascii()}
+    data-tip-side="top"
+    on.click={use(control)}
+  >
+    <Icon name={control.icon}/>
+    <span>{control.label}</span>
+  </button>
 }

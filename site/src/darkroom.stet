@@ -7,6 +7,8 @@ import shading { Camera2d, Vec2, vec2 }
 import ./basin { steps_per_second }
 import ./drawing
 import ./layout { Area }
+import ./picture
+import ./prints
 import ./status { Status }
 import ./tally { RowTally }
 import ./world { Command, World }
@@ -55,7 +57,7 @@ task play {
     // Steps are all the same length. A hidden tab gets no frames, so the gap is limited.
     unspent = min(unspent + now - last_frame, 4.25 * step_milliseconds)
     last_frame = now
-    for command in replace(edit @inbox, []) { world.obey(command) }
+    for command in replace(edit @inbox, []) { pass_on(edit world, command) }
     while unspent >= step_milliseconds {
       world.step()
       unspent -= step_milliseconds
@@ -72,6 +74,14 @@ task play {
       canvas,
       camera_of(vec2(F32(canvas.client_width), F32(canvas.client_height))),
     )
+  }
+}
+
+fn pass_on(edit world: World, command: Command) {
+  was_wet = world.stage is :wet
+  world.obey(command)
+  if was_wet and world.stage is :finished {
+    prints.hang(picture.print(world.sheet, world.basin.tray.grid), world.handling.summary())
   }
 }
 

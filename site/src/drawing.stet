@@ -7,7 +7,6 @@ import ./layout { paper_size, tray_center }
 import ./film
 import ./lighting { Lighting }
 import ./liquid
-import ./picture
 import ./scene { Scene }
 import ./world { World }
 
@@ -27,12 +26,11 @@ pub fn draw(world: World, canvas: HTMLCanvasElement, camera: Camera2d) {
     tilt: world.tilt,
     surface: liquid.render_surface(edit frame, world.basin, time),
     film: film.render(edit frame, world.basin.tray),
-    silver: picture.render_silver(edit frame, world.basin.tray),
   }
 
   frame.render_to_screen(black, (edit pass) => {
     pass.camera = camera
-    pass.fill(pixel => scene.color_at(world.sheet, pixel.position_2d()))
+    pass.fill(pixel => scene.color_at(world, pixel.position_2d()))
     if world.fades.lifted < 0.99 {
       draw_ink(edit pass, world, lighting)
       draw_things(edit pass, world, lighting)

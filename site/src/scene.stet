@@ -6,20 +6,20 @@ import ./layout { box_distance, paper_size, rim_width, tray_center, tray_size }
 import ./lighting { Lighting, shadow_direction }
 import ./liquid { surface_at }
 import ./picture
-import ./sheet { Sheet }
+import ./world { World }
 
 const enamel: Rgb = rgb(0.34, 0.045, 0.04)
 const lip_enamel: Rgb = rgb(0.2, 0.025, 0.025)
 const lip_width: F32 = 4
 
-pub data Scene { lighting: Lighting, tilt: Vec2, surface: Texture, film: Texture, silver: Texture }
+pub data Scene { lighting: Lighting, tilt: Vec2, surface: Texture, film: Texture }
 
-pub fn Scene.color_at(self, sheet: Sheet, seen: Vec2) -> Rgb {
+pub fn Scene.color_at(self, world: World, seen: Vec2) -> Rgb {
   place = on_tilted_tray(seen, @tilt)
   cover = @lighting.coverage(beyond_floor(place) - rim_width)
   var color = shading.black
   if cover < 1 { color += @bench_at(seen) * (1 - cover) }
-  if cover > 0 { color += @tray_at(sheet, place) * cover }
+  if cover > 0 { color += @tray_at(world, place) * cover }
   color
 }
 
@@ -45,7 +45,7 @@ fn Scene.bench_at(self, place: Vec2) -> Rgb {
   wood * @lighting.at(place) * (1 - shadow * 0.85)
 }
 
-fn Scene.tray_at(self, sheet: Sheet, place: Vec2) -> Rgb {
+fn Scene.tray_at(self, world: World, place: Vec2) -> Rgb {
   surface = surface_at(@surface, place)
   beyond = beyond_floor(place)
 
@@ -53,7 +53,7 @@ fn Scene.tray_at(self, sheet: Sheet, place: Vec2) -> Rgb {
   shore = beyond - min(surface.depth * 4.5, rim_width - lip_width)
   wetness = surface.wetness() * @lighting.coverage(shore)
   under = place + surface.refraction() * (wetness * smoothstep(0, -8, beyond))
-  dry = (if beyond > 0 { @wall_at(place, beyond) } else { @floor_at(sheet, under) })
+  dry = (if beyond > 0 { @wall_at(place, beyond) } else { @floor_at(world, under) })
   meniscus = exp(-shore * shore * 2.5) * surface.wetness() * 0.1
   dry.mix(surface.over(dry, place, @lighting), wetness) + @lighting.glint() * meniscus
 }
@@ -82,7 +82,7 @@ fn wall_shade(place: Vec2) -> F32 {
   1 - smoothstep(-12, 6, beyond_floor(place - shadow_direction * 5)) * 0.5
 }
 
-fn Scene.floor_at(self, sheet: Sheet, place: Vec2) -> Rgb {
+fn Scene.floor_at(self, world: World, place: Vec2) -> Rgb {
   // Ribs keep the paper from sticking to the floor.
   across = (fract(place.x / 24) - 0.5) * 24
   rib = -across * exp(-across * across * 0.3) * smoothstep(-4, -8, beyond_floor(place))
@@ -90,7 +90,7 @@ fn Scene.floor_at(self, sheet: Sheet, place: Vec2) -> Rgb {
   paper_shadow =
     smoothstep(2.5, -1.5, box_distance(place - tray_center - shadow_direction * 1.3, paper_size, 1))
   bare = enamel * ((1 + rib * 0.3) * (1 - paper_shadow * 0.55))
-  paper = picture.color_at(sheet, @silver, place)
+  paper = picture.color_at(world.sheet, world.basin.tray.grid, place)
   color = bare.mix(paper, @lighting.coverage(beyond_paper))
   film_at(@film, place).light(color, place, @lighting) * wall_shade(place)
 }

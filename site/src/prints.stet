@@ -1,0 +1,75 @@
+// The finished prints, which hang beside the tray so that they can be compared.
+import browser
+import gpu
+import icons { Icon }
+import extra/zoomable { Zoomable }
+import widgets/dialog { Dialog }
+import ./picture { print_height, print_width }
+
+const most_prints = 12
+
+// The picture is kept off the GPU, so it outlasts the loss of one.
+data Print { key number: Int, caption: Text, picture: OffscreenCanvas }
+
+// The newest comes first.
+var prints: List<Print> = []
+var enlarged: Print? = none
+
+pub action hang(pixels: gpu.Buffer<u32>, caption: Text) {
+  queue if running
+
+  var bytes = List<u8>()
+  for pixel in await pixels.read() { bytes.put_le32(pixel) }
+  picture = OffscreenCanvas(print_width, print_height)
+  pen = picture.get_context("2d") else return
+  pen.put_image_data(ImageData(Uint8ClampedArray(bytes), print_width), 0, 0)
+  @prints.insert(0, Print { number: (@prints.first()?.number else 0) + 1, caption, picture })
+  @prints.truncate(most_prints)
+}
+
+action save(print: Print) {
+  skip if running
+
+  png = await print.picture.convert_to_blob(type: "image/png")
+  Files.download(File([png], "photogram-{print.number}.png", type: "image/png"))
+}
+
+fn paint(canvas: HTMLCanvasElement, print: Print) {
+  pen = canvas.get_context("2d") else return
+  pen.image_smoothing_quality = :high
+  pen.draw_image(print.picture, 0, 0, canvas.width, canvas.height)
+}
+
+pub view DryingLine() {
+  <section class="prints" aria-label="Finished prints">
+    if @prints.is_empty() { <p>"Finished prints hang here to dry, side by side."</p> }
+    for print in @prints {
+      <button
+        class="plain print"
+        aria-label="Print {print.number}: {print.caption}"
+        on.click={@enlarged = print}
+      >
+        <canvas
+          width={print_width / 3}
+          height={print_height / 3}
+          on.mount={paint(element, print)}
+        ></canvas>
+        <small>{print.caption}</small>
+      </button>
+    }
+  </section>
+  if @enlarged is some(print) { <Enlargement print={print}/> }
+}
+
+view Enlargement(print: Print) {
+  <Dialog class="enlargement" aria-label="Print {print.number}" on.close={@enlarged = none}>
+    <Zoomable label="The print">
+      <canvas width={print_width} height={print_height} on.mount={paint(element, print)}></canvas>
+    </Zoomable>
+    <footer>
+      <p>{print.caption}</p>
+      <button on.click={save(print)}><Icon name={icons.download}/>"Save"</button>
+      <button autofocus on.click={@enlarged = none}>"Close"</button>
+    </footer>
+  </Dialog>
+}
