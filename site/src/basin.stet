@@ -7,7 +7,7 @@ import ./currents { Currents }
 import ./tray { Tray }
 
 pub const steps_per_second = 60
-const rounds_per_step = 4
+pub const rounds_per_step = 4
 
 pub type Basin { pub tray: Tray, pub readonly currents: Currents, steps: Size = 0 }
 

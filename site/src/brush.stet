@@ -37,6 +37,7 @@ fn Brush.local(self, place: Vec2) -> Vec2 { (place - @at).rotate(vec2(@heading.x
 
 // How firmly it touches a place, from 0.0 to 1.0. A fast stroke reaches back to the last step's.
 pub fn Brush.contact(self, place: Vec2) -> F32 {
+  if @pressure < 0.01 { return 0 }
   at = @local(place + @velocity / 2)
   beyond = box_distance(at, vec2(9 + @velocity.length(), half_width * 2), 3)
   smoothstep(1.5, -1.5, beyond) * @pressure
@@ -44,6 +45,7 @@ pub fn Brush.contact(self, place: Vec2) -> F32 {
 
 // The share of a place's film that it sweeps away in one step. Bristles clump, which makes streaks.
 pub fn Brush.scrubbing(self, place: Vec2) -> F32 {
+  if @pressure < 0.01 { return 0 }
   across = @local(place).y
   clumps = noise(vec2(across * 0.75, 3)) * 0.75 + noise(vec2(across * 0.2, 9)) * 0.25
   @contact(place) * smoothstep(0.35, 0.75, clumps) * min(@velocity.length() / 3, 1)

@@ -11,10 +11,10 @@ import ./trade { Current, top_speed }
 pub const usual_depth: F32 = 200_000
 
 // Speeds are in cells for each round of trades. Waves travel at the square root of gravity.
-const gravity: F32 = 0.26
+const gravity: F32 = 0.245
 const steepest_slope: F32 = 0.0062
 const fastest: F32 = 0.24
-const viscosity: F32 = 0.3
+const viscosity: F32 = 0.55
 const brush_grip: F32 = 0.06
 
 // The share of a cell's film that a brisk current swaps for bath in one step.

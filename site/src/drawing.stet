@@ -14,7 +14,6 @@ const ink_color: Rgb = rgb(0.01, 0.025, 0.14)
 
 pub fn draw(world: World, canvas: HTMLCanvasElement, camera: Camera2d) {
   var frame = Frame.new(canvas)
-  time = world.seconds()
   lighting = Lighting {
     enlarger: world.fades.enlarger,
     room: world.fades.room,
@@ -24,36 +23,30 @@ pub fn draw(world: World, canvas: HTMLCanvasElement, camera: Camera2d) {
   scene = Scene {
     lighting,
     tilt: world.tilt,
-    surface: liquid.render_surface(edit frame, world.basin, time),
+    surface: liquid.render_surface(edit frame, world.basin, world.seconds()),
     film: film.render(edit frame, world.basin.tray),
   }
 
   frame.render_to_screen(black, (edit pass) => {
     pass.camera = camera
     pass.fill(pixel => scene.color_at(world, pixel.position_2d()))
+    if world.stage is not :dry { draw_bubbles(edit pass, world, lighting) }
     if world.fades.lifted < 0.99 {
       draw_ink(edit pass, world, lighting)
       draw_things(edit pass, world, lighting)
     }
 
-    if world.brush.presence > 0.01 {
-      pass.draw_quads(
-        gpu.Buffer.of([world.brush]),
-        :premultiplied,
-        brush => brush.quad(),
-        (pixel, brush) => brush.color_at(pixel.position_2d(), lighting),
-      )
-    }
-
-    if world.jug.presence > 0 {
-      pass.draw_quads(
-        gpu.Buffer.of([world.jug]),
-        :premultiplied,
-        jug => jug.quad(),
-        (pixel, jug) => jug.color_at(pixel.position_2d(), time, lighting),
-      )
-    }
+    draw_tools(edit pass, world, lighting)
   })
+}
+
+fn draw_bubbles(edit pass: RenderPass, world: World, lighting: Lighting) {
+  pass.draw_quads(
+    world.bubbles,
+    :premultiplied,
+    bubble => bubble.quad(scene.as_seen(bubble.at, world.tilt)),
+    (pixel, bubble) => bubble.color_at(pixel.uv, lighting),
+  )
 }
 
 fn draw_things(edit pass: RenderPass, world: World, lighting: Lighting) {
@@ -78,4 +71,25 @@ fn draw_ink(edit pass: RenderPass, world: World, lighting: Lighting) {
       (ink_color * lighting.at(place)).with_alpha(world.sheet.ink_at(place) * strength)
     },
   )
+}
+
+fn draw_tools(edit pass: RenderPass, world: World, lighting: Lighting) {
+  time = world.seconds()
+  if world.brush.presence > 0.01 {
+    pass.draw_quads(
+      gpu.Buffer.of([world.brush]),
+      :premultiplied,
+      brush => brush.quad(),
+      (pixel, brush) => brush.color_at(pixel.position_2d(), lighting),
+    )
+  }
+
+  if world.jug.presence > 0 {
+    pass.draw_quads(
+      gpu.Buffer.of([world.jug]),
+      :premultiplied,
+      jug => jug.quad(),
+      (pixel, jug) => jug.color_at(pixel.position_2d(), time, lighting),
+    )
+  }
 }

@@ -6,12 +6,12 @@ import ./layout { columns, rows, tray_center }
 import ./tray { Radius, Stream }
 
 // `amount` is what lands at the middle of the stream in one step.
-pub table Spout   | chemical: Chemical | radius: Radius | amount: Amount {
-  developer_flood | :developer         | 30             | 52_000
-  jug             | :developer         | 11             | 60_000
-  brush           | :developer         | 17             | 8_000
-  stop_flood      | :stop_bath         | 32             | 900
-  dropper         | :stop_bath         | 4              | 400
+pub table Spout   | chemical: Chemical | radius: Radius | amount: Amount | steps_per_bubble: Int {
+  developer_flood | :developer         | 30             | 52_000         | 1
+  jug             | :developer         | 11             | 60_000         | 3
+  brush           | :developer         | 17             | 8_000          | 11
+  stop_flood      | :stop_bath         | 32             | 900            | 3
+  dropper         | :stop_bath         | 4              | 400            | 17
 }
 
 pub data Pouring { spout: Spout, at: Vec2 }

@@ -24,10 +24,13 @@ pub fn Scene.color_at(self, world: World, seen: Vec2) -> Rgb {
 }
 
 // The raised side of a tilted tray is nearer to the eye, and so looks larger.
-pub fn on_tilted_tray(seen: Vec2, tilt: Vec2) -> Vec2 {
+fn on_tilted_tray(seen: Vec2, tilt: Vec2) -> Vec2 {
   from_center = seen - tray_center - tilt * 2.5
   tray_center + from_center * (1 + from_center.dot(tilt) * 0.00022)
 }
+
+// The reverse of that, nearly enough.
+pub fn as_seen(place: Vec2, tilt: Vec2) -> Vec2 { place * 2 - on_tilted_tray(place, tilt) }
 
 // The signed distance to the edge of the tray's floor.
 fn beyond_floor(place: Vec2) -> F32 { box_distance(place - tray_center, tray_size, 9) }

@@ -1,8 +1,10 @@
 // Everything in the darkroom. The page sends it commands, steps it and draws it.
+import gpu
 import shading { Vec2, mix }
 import ./arrangement { Arrangement }
 import ./basin { Basin, steps_per_second }
 import ./brush { Brush }
+import ./bubbles { Bubble }
 import ./cell { Chemical }
 import ./enlarger { Enlarger }
 import ./hand { Hand, Tool }
@@ -44,6 +46,7 @@ pub type World {
   pub readonly sheet: Sheet,
   pub readonly enlarger: Enlarger,
   pub readonly basin: Basin,
+  pub readonly bubbles: gpu.Buffer<Bubble>,
   pub readonly hand: Hand = Hand {},
   pub readonly keeps_rocking: Bool = false,
   pub readonly tilt: Vec2 = Vec2.zero(),
@@ -54,7 +57,7 @@ pub type World {
   pub readonly tally: Tally = Tally {},
   pub readonly sheet_number: Int = 0,
   pub readonly fades: Fades = Fades {},
-  pub readonly steps: Int = 0,
+  pub readonly steps: Size = 0,
 }
 
 pub fn World.new(seed: Int) -> World {
@@ -63,6 +66,7 @@ pub fn World.new(seed: Int) -> World {
     sheet: Sheet(5),
     enlarger: Enlarger(),
     basin: Basin(columns, rows),
+    bubbles: bubbles.none_yet(),
     handling: Handling(),
   }
 }
@@ -143,6 +147,7 @@ fn World.start_new_sheet(edit self) {
   @sheet.replace_paper()
   @basin = Basin(columns, rows)
   @enlarger = Enlarger()
+  @bubbles = bubbles.none_yet()
   @handling = Handling()
   @tally = Tally {}
   @sheet_number += 1
@@ -167,19 +172,30 @@ pub fn World.step(edit self) {
   @steps += 1
   @enlarger.step()
   @brush.follow(@hand.at, @hand.tool is :brush, @hand.is_down)
+  @tilt = @tilt.mix(@wanted_tilt(), 0.12)
   pouring = @next_pouring()
   @jug.follow(pouring)
-  if pouring?.stream() is some(stream) {
-    if @stage is :dry { @wet_the_paper() }
-    @basin.tray.pour(stream)
+  if pouring is some(now) { @pour(now) }
+  if @stage is not :dry {
+    @basin.step(@tilt, @brush)
+    bubbles.drift(edit @bubbles, @basin)
   }
 
-  @tilt = @tilt.mix(@wanted_tilt(), 0.12)
-  if @stage is not :dry { @basin.step(@tilt, @brush) }
   if @stage is :wet and @flood?.chemical != :stop_bath { @handling.add_step(@treatment()) }
-  @fades.room = ease(@fades.room, @stage is :finished, if @stage is :dry { 0.3 } else { 0.05 })
-  @fades.enlarger = ease(@fades.enlarger, @enlarger.is_on(), 0.2)
-  @fades.lifted = ease(@fades.lifted, @stage is not :dry, 0.12)
+  @fades = Fades {
+    enlarger: ease(@fades.enlarger, @enlarger.is_on(), 0.2),
+    room: ease(@fades.room, @stage is :finished, if @stage is :dry { 0.3 } else { 0.05 }),
+    lifted: ease(@fades.lifted, @stage is not :dry, 0.12),
+  }
+}
+
+fn World.pour(edit self, pouring: Pouring) {
+  stream = pouring.stream() else return
+  if @stage is :dry { @wet_the_paper() }
+  @basin.tray.pour(stream)
+  if @steps % pouring.spout.steps_per_bubble == 0 {
+    bubbles.churn(edit @bubbles, pouring.at, @steps)
+  }
 }
 
 // An F32 would lose its fractions after hours, so this starts again every hour.
