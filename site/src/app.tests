@@ -228,4 +228,13 @@ test "a brush paints streaks on dry paper, and a jug pours a puddle where it's h
   expect color(tab, 92.0, 178.0).b < under_stream - 8
     and color(tab, 118.0, 135.0).b < under_jug - 15
   expect is_paper(color(tab, 225.0, 60.0))
+  tab.pointer_up()
+
+  // The puddle has hardly been used yet, but the brush has spent what it laid down.
+  tab.click("Dye")
+  wait(600ms)
+  look(tab)
+  expect color(tab, 85.0, 170.0).g > color(tab, 85.0, 170.0).r + 60
+  expect color(tab, 100.0, 53.0).b > color(tab, 100.0, 53.0).g + 20
+  expect is_paper(color(tab, 225.0, 150.0))
 }

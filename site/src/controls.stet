@@ -17,6 +17,7 @@ table Control  | label: Str     | keys: Str | icon: icons.Drawing   | tip: Str {
   jug          | "Jug"          | "5"       | icons.beaker          | "Hold to pour developer where you like"
   dropper      | "Dropper"      | "6"       | icons.pipette         | "Hold to drip stop bath on one place"
   keep_rocking | "Keep rocking" | "r"       | icons.waves           | "Have the tray rock by itself"
+  dye          | "Dye"          | "v"       | icons.eye             | "Color the developer by how spent it is"
   expose       | "Expose"       | "e"       | icons.lightbulb       | "Switch the enlarger on or off"
   develop      | "Develop"      | "d"       | icons.flask_conical   | "Flood the tray with developer"
   stop         | "Stop bath"    | "s"       | icons.snowflake       | "Freeze the whole print"
@@ -36,6 +37,7 @@ fn Control.command(self, status: Status) -> Command {
     :jug => :choose(:jug)
     :dropper => :choose(:dropper)
     :keep_rocking => :keep_rocking(not status.keeps_rocking)
+    :dye => :show_dye(not status.shows_dye)
     :expose => :switch_enlarger
     :develop => :flood(:developer)
     :stop => :flood(:stop_bath)
@@ -47,7 +49,7 @@ fn Control.is_enabled(self, status: Status) -> Bool {
   match self {
     :leaf | :key | :shuffle | :clear | :arrange | :pen | :expose => status.stage is :dry
     :stop => status.stage is :wet and status.flooding != :stop_bath
-    :rock | :dropper | :keep_rocking => status.stage is not :dry
+    :rock | :dropper | :keep_rocking | :dye => status.stage is not :dry
     :develop => status.flooding is none
     :brush | :jug | :new_sheet => true
   }
@@ -58,6 +60,7 @@ fn Control.is_pressed(self, status: Status) -> Bool? {
   match @command(status) {
     :choose(tool) => status.tool == tool
     :keep_rocking(_) => status.keeps_rocking
+    :show_dye(_) => status.shows_dye
     :switch_enlarger => status.is_exposing
     else => none
   }
@@ -97,7 +100,7 @@ pub view Toolbar() {
       <Group label="Things" controls={[Control.leaf, :key, :shuffle, :clear]}/>
     } else {
       <Group label="Tools" controls={[Control.rock, :brush, :jug, :dropper]}/>
-      <Group label="Switches" controls={[Control.keep_rocking]}/>
+      <Group label="Switches" controls={[Control.keep_rocking, :dye]}/>
     }
   </footer>
 }

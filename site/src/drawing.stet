@@ -17,6 +17,7 @@ pub fn draw(world: World, canvas: HTMLCanvasElement, camera: Camera2d) {
   lighting = Lighting {
     enlarger: world.fades.enlarger,
     room: world.fades.room,
+    dye: world.fades.dye,
     pixel: camera.size.y / F32(frame.height),
   }
 

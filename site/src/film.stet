@@ -1,4 +1,5 @@
-// How the film of liquid on the paper looks. Where it has been stopped, a cool light shows it.
+// How the film of liquid on the paper looks. Where it has been stopped, a cool light shows it. It
+// can also be shown in false colors, by how much of its developer is spent.
 import graphics { Frame, Texture }
 import shading { Rgb, Vec2, rgb, rgba, smoothstep, transparent }
 import ./cell { film_volume }
@@ -7,6 +8,8 @@ import ./lighting { Lighting }
 import ./tray { Tray }
 
 const frost: Rgb = rgb(0.62, 0.72, 0.82)
+const fresh_dye: Rgb = rgb(0.03, 0.62, 0.6)
+const spent_dye: Rgb = rgb(0.85, 0.05, 0.38)
 
 // Each of these runs from 0.0 to about 1.0.
 pub data Film { fresh: F32, spent: F32, stopped: F32 }
@@ -40,5 +43,11 @@ pub fn film_at(texture: Texture, place: Vec2) -> Film {
 pub fn Film.light(self, color: Rgb, place: Vec2, lighting: Lighting) -> Rgb {
   frozen = smoothstep(0.2, 0.8, @stopped) * (1 - lighting.room)
   rime = frost * (frozen * (1 - @stopped) * 0.6)
-  color * lighting.at(place).mix(frost, frozen) + rime
+  plain = color * lighting.at(place).mix(frost, frozen) + rime
+  plain.mix(@dyed(color), lighting.dye * smoothstep(0, 0.3, @fresh + @spent) * (1 - frozen))
+}
+
+// The picture still shows faintly through the dye.
+fn Film.dyed(self, color: Rgb) -> Rgb {
+  fresh_dye.mix(spent_dye, @spent / max(@fresh + @spent, 0.001)) * (0.3 + color.g * 0.8)
 }

@@ -10,9 +10,9 @@ const daylight: Rgb = rgb(1.0, 0.99, 0.97)
 // Shadows fall this way, away from the safelight.
 pub const shadow_direction: Vec2 = vec2(0.55, 0.83)
 
-// How far up the enlarger and the room's white light are, from 0.0 to 1.0. `pixel` is the width of
-// one of the screen's pixels, in cells.
-pub data Lighting { enlarger: F32, room: F32, pixel: F32 }
+// How far up the enlarger, the room's white light and the film's false colors are, from 0.0 to 1.0.
+// `pixel` is the width of one of the screen's pixels, in cells.
+pub data Lighting { enlarger: F32, room: F32, dye: F32, pixel: F32 }
 
 pub fn Lighting.at(self, place: Vec2) -> Rgb {
   nearness = exp(-(place - safelight_at).length_squared() / 75_000)

@@ -9,6 +9,7 @@ pub data Status {
   stage: Stage = :dry,
   tool: Tool = :arrange,
   keeps_rocking: Bool = false,
+  shows_dye: Bool = false,
   is_exposing: Bool = false,
   percent_exposed: Int = 0,
   flooding: Chemical? = none,
@@ -22,6 +23,7 @@ pub fn Status.of_world(world: World) -> Status {
     stage: world.stage,
     tool: world.hand.tool,
     keeps_rocking: world.keeps_rocking,
+    shows_dye: world.shows_dye,
     is_exposing: world.enlarger.is_on(),
     percent_exposed: world.enlarger.percent(),
     flooding: world.flood?.chemical,
@@ -40,6 +42,8 @@ pub fn Status.advice(self) -> Str {
     :dry => "The picture is there, but hidden. Flood it with developer, or paint some on."
     :finished => "The stop bath has reached everywhere, and nothing can change this print now."
     :wet if @flooding == :stop_bath => "Wherever the stop bath reaches, the picture is frozen."
+    :wet if @shows_dye =>
+      "This is the liquid that touches the paper: teal is fresh, and pink is spent."
     :wet if @tool is :dropper => "Each drop of stop bath freezes a patch, while the rest goes on."
     :wet if @percent_exposed == 0 =>
       "No light reached this paper, so it will stay white. Try a new sheet."

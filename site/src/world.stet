@@ -33,12 +33,13 @@ pub type Command =
   | switch_enlarger
   | flood(Chemical)
   | keep_rocking(Bool)
+  | show_dye(Bool)
   | new_sheet
   | counted(sheet_number: Int, tally: Tally)
 
-// These ease between 0.0 and 1.0: the brightness of the enlarger and the room, and how far the
-// things have been lifted off the paper.
-pub data Fades { enlarger: F32 = 0, room: F32 = 0, lifted: F32 = 0 }
+// These ease between 0.0 and 1.0: the two white lights, the false colors, and how far the things
+// have been lifted off the paper.
+pub data Fades { enlarger: F32 = 0, room: F32 = 0, dye: F32 = 0, lifted: F32 = 0 }
 
 pub type World {
   pub readonly stage: Stage = :dry,
@@ -49,6 +50,7 @@ pub type World {
   pub readonly bubbles: gpu.Buffer<Bubble>,
   pub readonly hand: Hand = Hand {},
   pub readonly keeps_rocking: Bool = false,
+  pub readonly shows_dye: Bool = false,
   pub readonly tilt: Vec2 = Vec2.zero(),
   pub readonly brush: Brush = Brush {},
   pub readonly jug: Jug = Jug {},
@@ -86,6 +88,7 @@ pub fn World.obey(edit self, command: Command) {
     :switch_enlarger => @switch_enlarger()
     :flood(chemical) => @flood = Flood(chemical)
     :keep_rocking(is_on) => @keeps_rocking = is_on
+    :show_dye(is_on) => @shows_dye = is_on
     :new_sheet => @start_new_sheet()
     :counted(sheet_number, tally) => @note(sheet_number, tally)
   }
@@ -163,6 +166,7 @@ fn World.note(edit self, sheet_number: Int, tally: Tally) {
   @tally = tally
   if tally.percent_stopped() < 100 { return }
   @stage = :finished
+  @shows_dye = false
   if @flood?.chemical == :stop_bath { @flood = none }
 }
 
@@ -185,6 +189,7 @@ pub fn World.step(edit self) {
   @fades = Fades {
     enlarger: ease(@fades.enlarger, @enlarger.is_on(), 0.2),
     room: ease(@fades.room, @stage is :finished, if @stage is :dry { 0.3 } else { 0.05 }),
+    dye: ease(@fades.dye, @shows_dye, 0.12),
     lifted: ease(@fades.lifted, @stage is not :dry, 0.12),
   }
 }
