@@ -12,17 +12,23 @@ pub data Brush {
   at: Vec2 = tray_center,
   velocity: Vec2 = Vec2.zero(),
   heading: Vec2 = vec2(0.8, 0.6),
+  is_touching: Bool = false,
   pressure: F32 = 0,
   presence: F32 = 0,
 }
 
 pub fn Brush.follow(edit self, goal: Vec2, is_held: Bool, is_down: Bool) {
-  // A brush that's in the air keeps up, so that a finger can put it down anywhere.
-  if @pressure < 0.05 { @at = goal }
-  @velocity = (goal - @at) * 0.25
-  @at += @velocity
-  @turn_toward(@velocity)
-  @pressure = mix(@pressure, if is_held and is_down { 1 } else { 0 }, 0.35)
+  was_touching = replace(edit @is_touching, is_held and is_down)
+  if was_touching and @is_touching {
+    @velocity = (goal - @at) * 0.25
+    @at += @velocity
+    @turn_toward(@velocity)
+  } else {
+    // In the air it keeps up with the hand, so a finger can put it down anywhere without a smear.
+    (@at, @velocity) = (goal, Vec2.zero())
+  }
+
+  @pressure = mix(@pressure, if @is_touching { 1 } else { 0 }, 0.35)
   @presence = mix(@presence, if is_held { 1 } else { 0 }, 0.2)
 }
 
@@ -37,7 +43,7 @@ fn Brush.local(self, place: Vec2) -> Vec2 { (place - @at).rotate(vec2(@heading.x
 
 // How firmly it touches a place, from 0.0 to 1.0. A fast stroke reaches back to the last step's.
 pub fn Brush.contact(self, place: Vec2) -> F32 {
-  if @pressure < 0.01 { return 0 }
+  if not @is_touching { return 0 }
   at = @local(place + @velocity / 2)
   beyond = box_distance(at, vec2(9 + @velocity.length(), half_width * 2), 3)
   smoothstep(1.5, -1.5, beyond) * @pressure
@@ -45,7 +51,7 @@ pub fn Brush.contact(self, place: Vec2) -> F32 {
 
 // The share of a place's film that it sweeps away in one step. Bristles clump, which makes streaks.
 pub fn Brush.scrubbing(self, place: Vec2) -> F32 {
-  if @pressure < 0.01 { return 0 }
+  if not @is_touching { return 0 }
   across = @local(place).y
   clumps = noise(vec2(across * 0.75, 3)) * 0.75 + noise(vec2(across * 0.2, 9)) * 0.25
   @contact(place) * smoothstep(0.35, 0.75, clumps) * min(@velocity.length() / 3, 1)
