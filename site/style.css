@@ -51,6 +51,9 @@ h1 { margin: 0.6rem 0 0; font-size: 1.6rem; font-weight: 500; line-height: 1.1; 
 .control[aria-pressed="true"]:enabled { color: var(--amber); background: #573010; }
 .control.next:enabled { color: #2a1204; background: var(--amber); }
 
+.demonstration { display: flex; flex-wrap: wrap; align-items: center; gap: 0 0.5rem; font-size: 0.88rem; }
+.demonstration small { margin: 0; color: var(--dim); }
+
 /* The ledger */
 
 .ledger { display: grid; gap: 0.15rem; margin: 0; font-size: 0.82rem; }

@@ -28,6 +28,7 @@ view Page() {
     <aside>
       <h1>"Rocking the Developing Tray"</h1>
       <Steps/>
+      <Demonstration/>
       <Ledger/>
       <DryingLine/>
     </aside>
@@ -35,4 +36,17 @@ view Page() {
     <Toolbar/>
     <tooltips.Tooltips/>
   </main>
+}
+
+view Demonstration() {
+  <label class="demonstration">
+    <input
+      type="checkbox"
+      role="switch"
+      checked={darkroom.is_demonstrating}
+      on.change={darkroom.switch_demonstration()}
+    />
+    <span>"Demonstration"</span>
+    if darkroom.is_demonstrating { <small>"Touch anything to take over."</small> }
+  </label>
 }

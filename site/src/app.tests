@@ -3,12 +3,18 @@ import test_tabs { BrowserTab, TestColor, css, becomes_true, open_blank_tab, wai
 with test_tabs
 
 // The tests' GPU is drawn in software, so they only draw when they're about to look.
-fn open_darkroom() -> BrowserTab {
+fn open_demonstration() -> BrowserTab {
   tab = open_blank_tab()
   tab.add_gpu()
   tab.resize(1000, 680)
   tab.visit("/")
   tab.set_gpu_drawing(false)
+  tab
+}
+
+fn open_darkroom() -> BrowserTab {
+  tab = open_demonstration()
+  tab.click(css("[role=switch]"))
   tab
 }
 
@@ -237,4 +243,22 @@ test "a brush paints streaks on dry paper, and a jug pours a puddle where it's h
   expect color(tab, 85.0, 170.0).g > color(tab, 85.0, 170.0).r + 60
   expect color(tab, 100.0, 53.0).b > color(tab, 100.0, 53.0).g + 20
   expect is_paper(color(tab, 225.0, 150.0))
+}
+
+test "the demonstration starts by itself, and a press takes over where a passing pointer doesn't" {
+  set_time_limit(20m)
+  tab = open_demonstration()
+  (left, top) = in_window(tab, 270.0, 108.0)
+  tab.point_at(css("#bench"), left, top)
+  expect becomes_true(6s, () => advice(tab).starts_with("The developer is soaking in."))
+  expect figure(tab, "Exposure") == "100%" and tab.is_checked(css("[role=switch]"))
+
+  // Pressing on the right side tips it away from the eye, so its far corner draws in.
+  look(tab)
+  expect is_tray(color(tab, 280.0, -12.0))
+  tab.pointer_down()
+  wait(400ms)
+  look(tab)
+  expect not is_tray(color(tab, 280.0, -12.0))
+  expect not tab.is_checked(css("[role=switch]")) and advice(tab).starts_with("Rocking sweeps")
 }

@@ -11,20 +11,34 @@ import ./picture
 import ./prints
 import ./status { Status }
 import ./tally { RowTally }
+import ./tutor { Tutor }
 import ./world { Command, World }
 
 const step_milliseconds = 1000.0 / F64(steps_per_second)
 
 pub var has_gpu: Bool? = none
 pub var status = Status {}
+pub var is_demonstrating = true
 var screen: HTMLCanvasElement? = none
 var inbox: List<Command> = []
 
 pub fn draw_on(canvas: HTMLCanvasElement) { @screen = canvas }
 
-// The world obeys on its next frame.
+// Passes on what the person does, which the world obeys on its next frame. Anything more than
+// looking ends the demonstration.
 pub fn send(command: Command) {
-  if @has_gpu == true { @inbox.push(command) }
+  if @has_gpu != true { return }
+  if @is_demonstrating and command is :move(_) | :release { return }
+  if @is_demonstrating and command is not :show_dye(_) { switch_demonstration() }
+  @inbox.push(command)
+}
+
+pub fn switch_demonstration() {
+  @is_demonstrating = not @is_demonstrating
+  @inbox.push(:release)
+
+  // The person may have left the paper bare, so the tutor lays out things of its own.
+  if @is_demonstrating { @inbox.extend([:new_sheet, :clear, :shuffle]) }
 }
 
 // The place that a pointer on the canvas is over, in cells.
@@ -49,7 +63,7 @@ task find_gpu {
 task play {
   run while @has_gpu == true and @screen is some(canvas)
 
-  var world = World(Random.below(1_000_000))
+  var world = World(Random.below(1_000_000)), tutor: Tutor? = none
   var last_frame = await Window.next_frame(), unspent = step_milliseconds / 4.0
   loop {
     now = await Window.next_frame()
@@ -58,7 +72,12 @@ task play {
     unspent = min(unspent + now - last_frame, 4.25 * step_milliseconds)
     last_frame = now
     for command in replace(edit @inbox, []) { pass_on(edit world, command) }
+    if not @is_demonstrating { tutor = none } else if tutor is none { tutor = Tutor() }
     while unspent >= step_milliseconds {
+      if edit tutor is some(active) and active.step(world.stage) is some(command) {
+        world.obey(command)
+      }
+
       world.step()
       unspent -= step_milliseconds
     }
@@ -89,7 +108,8 @@ fn pass_on(edit world: World, command: Command) {
 action report(sheet_number: Int, rows: gpu.Buffer<RowTally>) {
   skip if running
 
-  send(:counted(sheet_number, tally.add_up(await rows.read())))
+  counted = await rows.read()
+  @inbox.push(:counted(sheet_number, tally.add_up(counted)))
   await sleep(200ms)
 }
 
