@@ -1,0 +1,92 @@
+import shading { vec2 }
+import ./cell { full_exposure }
+
+fn World.run(edit self, steps: Int) {
+  for _ in 0..steps { @step() }
+}
+
+fn World.obey_all(edit self, commands: [Command]) {
+  for command in commands { @obey(command) }
+}
+
+fn World.exposure_at(self, x: Int, y: Int) -> Int { @basin.tray.grid.at(x, y).exposure }
+
+fn flooded() -> World {
+  var world = World(1)
+  world.obey(:flood(:developer))
+  world.step()
+  world
+}
+
+const all_stopped: Tally = Tally { stopped: 240 * 176 }
+
+test "light that fell before a key was moved still has the key's shadow in it" {
+  set_time_limit(2m)
+  var world = World(1)
+  world.obey(:switch_enlarger)
+  world.run(30)
+  world.obey_all([:press(vec2(52, 152)), :move(vec2(-90, 152)), :release])
+  world.run(60)
+
+  // Pouring cuts the exposure short, at three quarters and one step.
+  world.obey(:flood(:developer))
+  world.run(2)
+  expect world.exposure_at(200, 105) == 37_917 and world.exposure_at(52, 152) == 25_417
+  expect not world.enlarger.is_on()
+}
+
+test "wet paper can't be exposed, drawn on or rearranged" {
+  var world = flooded()
+  world.obey_all([:switch_enlarger, :clear, :add_key, :choose(:pen), :press(vec2(200, 105))])
+  expect not world.enlarger.is_on() and world.arrangement.things.size == 6
+  expect world.hand.tool is :rock and world.sheet.ink_at(vec2(200, 105)) == 0
+}
+
+test "a jug that's emptied beside the tray leaves the paper dry" {
+  var world = World(1)
+  world.obey_all([:choose(:jug), :press(vec2(-5, 100))])
+  world.run(3)
+  expect world.stage is :dry
+  world.obey(:move(vec2(5, 100)))
+  world.step()
+  expect world.stage is :wet and world.basin.tray.grid.at(5, 100).depth() > 0
+}
+
+test "stop bath is poured until the last cell of the paper has been stopped" {
+  var world = flooded()
+  world.obey_all([:flood(:stop_bath), :counted(0, Tally { stopped: 240 * 176 - 1 })])
+  expect world.stage is :wet and world.flood is not none
+  world.obey(:counted(0, all_stopped))
+  expect world.stage is :finished and world.flood is none
+}
+
+test "a late count of the last sheet doesn't finish the next" {
+  var world = flooded()
+  world.obey_all([:new_sheet, :counted(0, all_stopped)])
+  expect world.stage is :dry and world.tally == Tally {}
+}
+
+test "the dropper stops the cells under it, and leaves the rest" {
+  var world = World(1)
+  world.obey_all([:choose(:dropper), :press(vec2(200, 60))])
+  world.run(3)
+  expect world.basin.tray.grid.at(200, 60).is_stopped
+  expect not world.basin.tray.grid.at(200, 80).is_stopped
+}
+
+test "a new sheet has none of the last one's light or liquid" {
+  set_time_limit(2m)
+  var world = World(1)
+  world.obey_all([:clear, :switch_enlarger])
+  world.run(200)
+  world.obey(:flood(:developer))
+  world.step()
+  expect world.exposure_at(200, 105) == full_exposure
+
+  world.obey_all([:keep_rocking(true), :new_sheet])
+  expect world.basin.tray.grid.cells.items().all(each => each.fresh() == 0)
+  expect world.hand.tool is :arrange and not world.keeps_rocking and world.flood is none
+  world.obey(:flood(:developer))
+  world.step()
+  expect world.exposure_at(200, 105) == 0
+}
