@@ -122,11 +122,9 @@ pub fn Cell.develop(edit self, stirring: Share, rounding: Share) {
   claim (@silver > old @silver)
     == old (not @is_stopped and @silver < @exposure and @film.fresh > 0 and @film.spent < capacity)
 
-  if @is_stopped or @silver == @exposure { return }
-  amount = min(
-    min(@pace(stirring, rounding), @exposure - @silver),
-    min(@film.fresh, capacity - @film.spent),
-  )
+  if @is_stopped or @silver >= @exposure { return }
+  room = min(@exposure - @silver, capacity - @film.spent)
+  amount = @pace(stirring, rounding).clamp(0, min(room, @film.fresh))
   @silver += amount
   @film.fresh -= amount
   @film.spent += amount

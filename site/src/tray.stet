@@ -15,6 +15,16 @@ pub type Tray { pub readonly grid: Grid<Cell>, spare: Grid<Cell> }
   claim every method {
     all_follow((old self).grid.cells.items(), @grid.cells.items())
   }
+  // Stop bath is neither made nor lost, once it has been poured.
+  claim every method except [pour] {
+    total(@grid.cells.items(), :stop) == total((old self).grid.cells.items(), :stop)
+  }
+  // Only light changes how dark a cell may get.
+  claim every method except [expose] {
+    every at, cell in @grid.cells.items() {
+      cell.exposure == (old self).grid.cells.items()[at].exposure
+    }
+  }
   // Only pouring adds developer, and all of it is either still fresh or has darkened silver.
   claim every method except [pour] {
     developer_in(@grid.cells.items()) == developer_in((old self).grid.cells.items())
