@@ -38,8 +38,8 @@ test "stillness leaves a dark halo along an edge, and starves the middle" {
 test "rocking develops an edge and the middle alike" {
   var basin = half_exposed()
 
-  // A strip this short sloshes to and fro every 1.2 seconds, and the rocking keeps time with it.
-  basin.run(15, time => direction(time * 5.3) * vec2(1, 0))
+  // A strip this short sloshes to and fro every 1.3 seconds, and the rocking keeps time with it.
+  basin.run(15, time => direction(time * 4.8) * vec2(1, 0))
   expect basin.percent_dark(23) == 0
   expect every x in 24..length - 1 { basin.percent_dark(x) > 90 }
 }
@@ -71,4 +71,23 @@ test "a brush stroke darkens the paper at once, in streaks" {
   expect percents[10..40].any(percent => percent > 25)
   expect percents[10..40].any(percent => percent < 5)
   expect percents[45..].all(percent => percent == 0)
+}
+
+test "the smallest ripples die away, and don't stir a tray that's left alone" {
+  var basin = Basin(30, 30)
+  for at in 0..900 {
+    amount = i32(200_000 + (shading.random(at) * 10_000).to_int_clamped(0, 10_000))
+    basin.tray.pour(Stream {
+      chemical: :developer,
+      x: i32(at % 30),
+      y: i32(at / 30),
+      radius: 1,
+      amount,
+    })
+  }
+
+  basin.run(4, _ => Vec2.zero())
+  depths = basin.tray.grid.cells.items().map(each => each.depth())
+  expect depths.all(depth => (depth - depths[0]).abs() < 1000)
+  expect basin.currents.velocities.cells.items().all(velocity => velocity.length() < 0.002)
 }

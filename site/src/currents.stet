@@ -11,10 +11,11 @@ import ./trade { Current, top_speed }
 pub const usual_depth: F32 = 200_000
 
 // Speeds are in cells for each round of trades. Waves travel at the square root of gravity.
-const gravity: F32 = 0.245
+// With more gravity or viscosity, or less mixing in trade.stet, the smallest ripples grow.
+const gravity: F32 = 0.21
 const steepest_slope: F32 = 0.0062
 const fastest: F32 = 0.24
-const viscosity: F32 = 0.55
+const viscosity: F32 = 0.3
 const brush_grip: F32 = 0.06
 
 // The share of a cell's film that a brisk current swaps for bath in one step.

@@ -17,7 +17,7 @@ pub data Current { right: Speed = 0, down: Speed = 0 }
 
 // These shares cross every edge in both directions, even when nothing flows. The film's is what
 // draws halos. Acid spreads faster than developer does.
-const bath_mixing = 60
+const bath_mixing = 120
 const film_mixing = 260
 const stop_mixing = 700
 

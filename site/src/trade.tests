@@ -25,18 +25,18 @@ fn depths(from: Size, current: Current) -> List<i32> {
 }
 
 test "still liquid seeps equally to the four neighbors" {
-  expect depths(4, Current {}) == [0, 60, 0, 60, 3856, 60, 0, 60, 0]
+  expect depths(4, Current {}) == [0, 120, 0, 120, 3616, 120, 0, 120, 0]
 }
 
 test "a current carries liquid its own way" {
-  expect depths(4, Current { right: 500 }) == [0, 60, 0, 60, 3356, 560, 0, 60, 0]
-  expect depths(4, Current { down: -500 }) == [0, 560, 0, 60, 3356, 60, 0, 60, 0]
+  expect depths(4, Current { right: 500 }) == [0, 120, 0, 120, 3116, 620, 0, 120, 0]
+  expect depths(4, Current { down: -500 }) == [0, 620, 0, 120, 3116, 120, 0, 120, 0]
 }
 
 test "nothing goes through a wall, or wraps around to the next row" {
-  expect depths(5, Current { right: top_speed }) == [0, 0, 60, 0, 60, 3916, 0, 0, 60]
+  expect depths(5, Current { right: top_speed }) == [0, 0, 120, 0, 120, 3736, 0, 0, 120]
   expect depths(6, Current { right: -top_speed, down: top_speed })
-    == [0, 0, 0, 60, 0, 0, 3976, 60, 0]
+    == [0, 0, 0, 120, 0, 0, 3856, 120, 0]
 }
 
 test "stop bath stops each cell that it seeps into, and no others" {
