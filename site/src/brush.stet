@@ -53,8 +53,8 @@ pub fn Brush.contact(self, place: Vec2) -> F32 {
 pub fn Brush.scrubbing(self, place: Vec2) -> F32 {
   if not @is_touching { return 0 }
   across = @local(place).y
-  clumps = noise(vec2(across * 0.75, 3)) * 0.75 + noise(vec2(across * 0.2, 9)) * 0.25
-  @contact(place) * smoothstep(0.35, 0.75, clumps) * min(@velocity.length() / 3, 1)
+  clumps = noise(vec2(across * 0.55, 3)) * 0.75 + noise(vec2(across * 0.2, 9)) * 0.25
+  @contact(place) * smoothstep(0.3, 0.8, clumps) * min(@velocity.length() / 3, 1)
 }
 
 // ## Drawing

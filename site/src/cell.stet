@@ -142,7 +142,7 @@ fn Cell.pace(self, stirring: Share, rounding: Share) -> i32 {
   // Dark grains speed up their neighbors, so the picture hides for a few seconds and then comes
   // quickly.
   progress = @silver * 120 / (@exposure + full_exposure / 5)
-  scrubbing = max(stirring - hard_stirring, 0) / 4
+  scrubbing = max(stirring - hard_stirring, 0) / 2
   eagerness = min(1 + progress * progress / 2, 64) + scrubbing
   fine_pace = max(@exposure - @silver, 0) * strength / 512 * eagerness
   max((fine_pace + rounding) / whole, 1)

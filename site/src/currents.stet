@@ -16,7 +16,7 @@ const gravity: F32 = 0.21
 const steepest_slope: F32 = 0.0062
 const fastest: F32 = 0.24
 const viscosity: F32 = 0.3
-const brush_grip: F32 = 0.06
+const brush_grip: F32 = 0.02
 
 // The share of a cell's film that a brisk current swaps for bath in one step.
 const brisk_stirring: F32 = 0.018

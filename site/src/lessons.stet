@@ -56,13 +56,13 @@ fn rocked() -> List<Cue> {
 
 fn brushed() -> List<Cue> {
   flood() + [
-    :wait(3.5),
+    :wait(6.5),
     :say(:choose(:brush)),
     :trace(:wave(55), 1.8),
     :trace(:wave(108), 1.8),
     :trace(:wave(161), 1.8),
     :say(:choose(:rock)),
-    :wait(3),
+    :wait(1),
   ]
 }
 

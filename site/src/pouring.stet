@@ -11,7 +11,7 @@ pub table Spout   | chemical: Chemical | radius: Radius | amount: Amount | steps
   jug             | :developer         | 11             | 60_000         | 3
   brush           | :developer         | 17             | 8_000          | 11
   stop_flood      | :stop_bath         | 32             | 900            | 3
-  dropper         | :stop_bath         | 4              | 400            | 17
+  dropper         | :stop_bath         | 4              | 150            | 17
 }
 
 pub data Pouring { spout: Spout, at: Vec2 }

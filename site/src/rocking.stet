@@ -6,7 +6,9 @@ import ./layout { tray_center, tray_size }
 pub fn pressed_at(place: Vec2) -> Vec2 { limited((place - tray_center) / (tray_size * 0.3)) }
 
 // Rocks along both sides of the tray, each in time with the liquid's own slosh.
-pub fn steady(seconds: F32) -> Vec2 { limited(vec2(sin(seconds * 1.35), sin(seconds * 1.75)) * 0.9) }
+pub fn steady(seconds: F32) -> Vec2 {
+  limited(vec2(sin(seconds * 1.35), sin(seconds * 1.75)) * 0.9)
+}
 
 fn limited(tilt: Vec2) -> Vec2 { tilt / max(tilt.length(), 1) }
 

@@ -2,7 +2,7 @@
 // rules at work and doesn't just assume them.
 import gpu
 import graphics { Grid }
-import ./cell { Cell }
+import ./cell { Cell, film_volume }
 import ./layout { center_of_cell, columns, is_on_paper, rows }
 
 // The GPU adds up each row, which fits in 32 bits, and the page adds up the rows.
@@ -38,3 +38,6 @@ pub fn add_up(counted: [RowTally]) -> Tally {
 pub fn Tally.percent_stopped(self) -> Int {
   @stopped * 100 / (layout.paper_columns * layout.paper_rows)
 }
+
+// Whether there's enough developer to cover the paper well.
+pub fn Tally.is_flooded(self) -> Bool { @fresh + @spent > columns * rows * film_volume * 4 }

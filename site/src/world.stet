@@ -222,7 +222,12 @@ fn World.next_pouring(edit self) -> Pouring? {
   @flood = none
   if @hand.is_using(:jug) { return Pouring { spout: :jug, at: @hand.at } }
   if @hand.is_using(:dropper) { return Pouring { spout: :dropper, at: @hand.at } }
-  if @hand.is_using(:brush) { return Pouring { spout: :brush, at: @brush.at } }
+
+  // A brush brings its own developer to dry paper. In a full tray that would only make waves.
+  if @hand.is_using(:brush) and not @tally.is_flooded() {
+    return Pouring { spout: :brush, at: @brush.at }
+  }
+
   none
 }
 

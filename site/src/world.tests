@@ -90,3 +90,16 @@ test "a new sheet has none of the last one's light or liquid" {
   world.step()
   expect world.exposure_at(200, 105) == 0
 }
+
+test "a brush brings developer to dry paper, but not to a full tray" {
+  var world = World(1)
+  world.obey_all([:choose(:brush), :press(vec2(60, 60))])
+  world.step()
+  expect world.basin.tray.grid.at(60, 60).fresh() > 0
+
+  world.obey_all([:counted(0, Tally { fresh: 11_000_000_000 }), :release])
+  world.step()
+  world.obey(:press(vec2(200, 160)))
+  world.run(2)
+  expect world.basin.tray.grid.at(200, 160).fresh() == 0
+}
