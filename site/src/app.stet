@@ -13,10 +13,10 @@ view Page() {
       role="img"
       aria-label="A sheet of photographic paper in a developing tray, under an amber safelight."
       on.mount={darkroom.draw_on(element)}
-      on.pointerdown={if event.button == 0 { darkroom.send(:press(darkroom.place_of(event))) }}
-      on.pointermove={darkroom.send(:move(darkroom.place_of(event)))}
-      on.pointerup={darkroom.send(:release)}
-      on.pointercancel={darkroom.send(:release)}
+      on.pointerdown={darkroom.press(event)}
+      on.pointermove={darkroom.move(event)}
+      on.pointerup={darkroom.release(event)}
+      on.pointercancel={darkroom.release(event)}
     ></canvas>
     <header>
       if darkroom.has_gpu == false {

@@ -253,12 +253,57 @@ test "the demonstration starts by itself, and a press takes over where a passing
   expect becomes_true(6s, () => advice(tab).starts_with("The developer is soaking in."))
   expect figure(tab, "Exposure") == "100%" and tab.is_checked(css("[role=switch]"))
 
+  // Looking at the dye doesn't interrupt the tutor. Against its teal, only bubbles are reddish.
+  tab.click("Dye")
+  wait(700ms)
+  look(tab)
+  reds = List.filled_by(225, k => color(tab, F64(62 + k % 15 * 3), F64(124 + k / 15 * 3)).r)
+  expect 0 < reds.count(red => red > 125) < 25 and tab.is_checked(css("[role=switch]"))
+  tab.click("Dye")
+
   // Pressing on the right side tips it away from the eye, so its far corner draws in.
   look(tab)
   expect is_tray(color(tab, 280.0, -12.0))
-  tab.pointer_down()
+  drag(tab, [(270.0, 108.0)])
   wait(400ms)
   look(tab)
   expect not is_tray(color(tab, 280.0, -12.0))
   expect not tab.is_checked(css("[role=switch]")) and advice(tab).starts_with("Rocking sweeps")
+}
+
+test "a second finger doesn't drag the first one's pen" {
+  set_time_limit(10m)
+  tab = open_darkroom()
+  tab.click("Clear")
+  tab.click("Draw")
+  ((left, top), (right, _)) = (in_window(tab, 60.0, 100.0), in_window(tab, 220.0, 100.0))
+  tab.finger_down(css("#bench"), left, top)
+  tab.finger_down(css("#bench"), right, top, finger: 2)
+  tab.finger_move(css("#bench"), right + 5.0, top, finger: 2)
+  look(tab)
+  expect shade(tab, 60.0, 100.0) < 50
+  expect is_paper(color(tab, 140.0, 100.0)) and is_paper(color(tab, 220.0, 100.0))
+}
+
+test "a dropper freezes a patch, and the darkroom starts again if the GPU is lost" {
+  set_time_limit(20m)
+  tab = open_darkroom()
+  tab.click("Jug")
+  drag(tab, [(70.0, 150.0)])
+  tab.pointer_up()
+  tab.click("Dropper")
+  drag(tab, [(170.0, 120.0)])
+  wait(500ms)
+  look(tab)
+  expect is_neutral(color(tab, 166.0, 124.0)) and not is_neutral(color(tab, 240.0, 170.0))
+
+  // Its rubber bulb is up and to the right.
+  expect shade(tab, 214.0, 89.0) < 70
+  tab.pointer_up()
+
+  tab.lose_gpu(missing_for: 1s)
+  wait(3s)
+  look(tab)
+  expect figure(tab, "Fresh developer") == "0" and not is_neutral(color(tab, 166.0, 124.0))
+  expect is_paper(color(tab, 200.0, 105.0)) and not is_paper(color(tab, 160.0, 166.0))
 }

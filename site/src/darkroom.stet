@@ -20,6 +20,7 @@ pub var has_gpu: Bool? = none
 pub var status = Status {}
 pub var is_demonstrating = true
 var screen: HTMLCanvasElement? = none
+var finger: Int? = none
 var inbox: List<Command> = []
 
 pub fn draw_on(canvas: HTMLCanvasElement) { @screen = canvas }
@@ -41,8 +42,25 @@ pub fn switch_demonstration() {
   if @is_demonstrating { @inbox.extend([:new_sheet, :clear, :shuffle]) }
 }
 
+// The world has only one hand, so other fingers are ignored while one is down.
+pub fn press(event: PointerEvent) {
+  if event.button != 0 or (@finger is not none and @finger != event.id) { return }
+  @finger = event.id
+  send(:press(place_of(event)))
+}
+
+pub fn move(event: PointerEvent) {
+  if @finger is none or @finger == event.id { send(:move(place_of(event))) }
+}
+
+pub fn release(event: PointerEvent) {
+  if @finger != event.id { return }
+  @finger = none
+  send(:release)
+}
+
 // The place that a pointer on the canvas is over, in cells.
-pub fn place_of(event: PointerEvent) -> Vec2 {
+fn place_of(event: PointerEvent) -> Vec2 {
   camera = camera_of(vec2(F32(event.width), F32(event.height)))
   camera.top_left + vec2(F32(event.x), F32(event.y)) * (camera.size.x / F32(max(event.width, 1.0)))
 }
