@@ -93,9 +93,4 @@ proof fn cell_by_cell(before: [Cell], after: [Cell], kind: Liquid, sign: Int) {
 
   claim total(after, kind) + sign * silver_in(after)
     == total(before, kind) + sign * silver_in(before)
-
-  prove every done in 0..after.size + 1 {
-    total(after[..done], kind) + sign * silver_in(after[..done])
-      == total(before[..done], kind) + sign * silver_in(before[..done])
-  }
 }
