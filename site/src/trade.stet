@@ -16,10 +16,9 @@ pub type Speed = i32 where -top_speed <= it <= top_speed
 pub data Current { right: Speed = 0, down: Speed = 0 }
 
 // These shares cross every edge in both directions, even when nothing flows. The film's is what
-// draws halos. Acid spreads faster than developer does.
+// draws halos.
 const bath_mixing = 120
 const film_mixing = 260
-const stop_mixing = 700
 
 // The bath drags the film along, this many times slower than itself.
 const film_lag = 16
@@ -34,13 +33,21 @@ fn transfer(here: Amount, there: Amount, speed: Speed, mixing: Speed) -> i32 {
   wanted.clamp(-min(there, capacity - here) / 4, min(here, capacity - there) / 4)
 }
 
-fn parcel(here: Cell, there: Cell, speed: Speed) -> Parcel {
+// Stop bath spreads faster than developer does. It creeps unevenly, as through the fibers of paper,
+// because at one even rate the grid would make each drop a diamond.
+fn stop_mixing(at: Int) -> Speed {
+  mixed = u32.wrap(at) *% 0x9e3779b1
+  200 + i32(((mixed ^ (mixed >> 15)) *% 0x85ebca6b) >> 24) * 3
+}
+
+// What cell number `at`, which is `here`, sends to the cell on its right or below it.
+fn parcel(at: Int, here: Cell, there: Cell, speed: Speed) -> Parcel {
   Parcel {
     bath_fresh: transfer(here.bath.fresh, there.bath.fresh, speed, bath_mixing),
     bath_spent: transfer(here.bath.spent, there.bath.spent, speed, bath_mixing),
     film_fresh: transfer(here.film.fresh, there.film.fresh, speed / film_lag, film_mixing),
     film_spent: transfer(here.film.spent, there.film.spent, speed / film_lag, film_mixing),
-    stop: transfer(here.stop, there.stop, speed, stop_mixing),
+    stop: transfer(here.stop, there.stop, speed, stop_mixing(at)),
   }
 }
 
@@ -53,16 +60,19 @@ fn traded(cells: [Cell], currents: [Current], width: Size, at: Size) -> Cell {
 
   // Nothing passes through the tray's walls.
   var left = Parcel {}, above = Parcel {}, right = Parcel {}, below = Parcel {}
-  if column > 0 { left = parcel(cells[at - 1], cell, currents[at - 1].right) }
+  if column > 0 {
+    left = parcel(at - 1, cells[at - 1], cell, currents[at - 1].right)
+  }
+
   if at >= width {
-    above = parcel(cells[at - width], cell, currents[at - width].down)
+    above = parcel(at - width, cells[at - width], cell, currents[at - width].down)
   }
 
   if column + 1 < width and at + 1 < cells.size {
-    right = parcel(cell, cells[at + 1], current.right)
+    right = parcel(at, cell, cells[at + 1], current.right)
   }
 
-  if at + width < cells.size { below = parcel(cell, cells[at + width], current.down) }
+  if at + width < cells.size { below = parcel(at, cell, cells[at + width], current.down) }
 
   cell.receive(Parcel {
     bath_fresh: left.bath_fresh + above.bath_fresh - right.bath_fresh - below.bath_fresh,

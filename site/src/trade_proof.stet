@@ -6,14 +6,14 @@ spec fn sent_right(cells: [Cell], currents: [Current], width: Size, at: Int) -> 
   require currents.size == cells.size and width > 0
 
   if at < 0 or at >= cells.size - 1 or at % width == width - 1 { return Parcel {} }
-  parcel(cells[at], cells[at + 1], currents[at].right)
+  parcel(at, cells[at], cells[at + 1], currents[at].right)
 }
 
 spec fn sent_down(cells: [Cell], currents: [Current], width: Size, at: Int) -> Parcel {
   require currents.size == cells.size
 
   if at < 0 or at >= cells.size - width { return Parcel {} }
-  parcel(cells[at], cells[at + width], currents[at].down)
+  parcel(at, cells[at], cells[at + width], currents[at].down)
 }
 
 spec fn carried(parcel: Parcel, kind: Liquid) -> Int {
