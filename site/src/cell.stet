@@ -39,11 +39,17 @@ pub type Cell {
   // The least trace of stop bath stops a cell.
   claim if @stop > 0 { @is_stopped }
   claim every method { follows(old self, self) }
+  claim every method { is_stopped_by_stop_bath(old self, self) }
 
 // Silver never fades, and a cell that has been stopped stays stopped and gets no darker.
 pub spec fn follows(before: Cell, after: Cell) -> Bool {
   after.silver >= before.silver
     and if before.is_stopped { after.is_stopped and after.silver == before.silver }
+}
+
+// Nothing but stop bath stops a cell.
+pub spec fn is_stopped_by_stop_bath(before: Cell, after: Cell) -> Bool {
+  after.is_stopped == (before.is_stopped or after.stop > 0)
 }
 
 pub fn Cell.new() -> Cell {
@@ -70,8 +76,21 @@ pub fn Cell.expose(edit self, light: Silver) {
 
 pub type Chemical = developer | stop_bath
 
+// A pour adds all that there's room for of its own liquid, and leaves everything else alone.
+pub spec fn is_poured(before: Cell, after: Cell, chemical: Chemical, amount: Int) -> Bool {
+  (developer, stop_bath) = if chemical is :developer { (amount, 0) } else { (0, amount) }
+  after.bath.fresh == min(before.bath.fresh + developer, capacity)
+    and after.stop == min(before.stop + stop_bath, capacity)
+    and after.is_stopped == (before.is_stopped or stop_bath > 0)
+    and after.bath.spent == before.bath.spent
+    and after.film == before.film
+    and after.exposure == before.exposure
+    and after.silver == before.silver
+}
+
 // Whatever the cell has no room for stays in the jug.
 pub fn Cell.pour(edit self, chemical: Chemical, amount: Amount) {
+  claim is_poured(old self, self, chemical, amount)
   claim @silver == old @silver and @exposure == old @exposure and @spent() == old @spent()
   claim old @fresh() <= @fresh() <= old @fresh() + (if chemical is :developer { amount } else { 0 })
   claim @is_stopped == (old @is_stopped or (chemical is :stop_bath and amount > 0))

@@ -45,6 +45,15 @@ test "one drop of stop bath freezes a cell, however much developer follows" {
   expect after(cell, 10, whole).silver == frozen_at > 0
 }
 
+test "developer and stop bath are poured side by side, up to the brim" {
+  var cell = Cell()
+  cell.pour(:stop_bath, 70)
+  cell.pour(:developer, 500)
+  expect cell.stop == 70 and cell.bath == Developer { fresh: 500 }
+  cell.pour(:stop_bath, capacity)
+  expect cell.stop == capacity and cell.bath == Developer { fresh: 500 }
+}
+
 test "a smooth gray comes up smoothly" {
   shades = List.filled_by(60, k => after(soaked(i32(14_000 + k * 100)), 7, 70).silver)
   expect every k in 1..60 { (shades[k] - shades[k - 1]).abs() < 400 }

@@ -2,7 +2,7 @@
 // one adds what the other subtracts, so every cell can be updated at once without a drop being
 // lost.
 import graphics { Grid }
-import ./cell { Amount, Cell, Parcel, capacity, follows, whole }
+import ./cell { Amount, Cell, Parcel, capacity, follows, is_stopped_by_stop_bath, whole }
 
 part trade_proof
 
@@ -96,6 +96,7 @@ pub fn trade(before: Grid<Cell>, currents: Grid<Current>, edit after: Grid<Cell>
     cell.silver == cells[at].silver
       and cell.exposure == cells[at].exposure
       and follows(cells[at], cell)
+      and is_stopped_by_stop_bath(cells[at], cell)
   }
 
   after.cells.each((at, edit cell) => {

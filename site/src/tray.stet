@@ -1,7 +1,7 @@
 // The whole tray. Other modules can only change it through these methods, so the rules here hold
 // whatever currents, light or pouring they ask for.
 import graphics { Extent, Grid }
-import ./cell { Amount, Cell, Chemical, Share, Silver, follows }
+import ./cell { Amount, Cell, Chemical, Share, Silver, follows, is_poured, is_stopped_by_stop_bath }
 import ./trade { Current, Liquid, held, total, trade }
 
 // Each round of trades works out the new cells from the old, so the two grids take turns.
@@ -14,6 +14,12 @@ pub type Tray { pub readonly grid: Grid<Cell>, spare: Grid<Cell> }
   // No cell ever fades, and none that has been stopped ever changes its shade.
   claim every method {
     all_follow((old self).grid.cells.items(), @grid.cells.items())
+  }
+  // A cell only becomes stopped when there's stop bath in it.
+  claim every method {
+    every at, cell in @grid.cells.items() {
+      is_stopped_by_stop_bath((old self).grid.cells.items()[at], cell)
+    }
   }
   // Stop bath is neither made nor lost, once it has been poured.
   claim every method except [pour] {
@@ -57,12 +63,22 @@ pub type Place = i32 where 0 <= it <= 16384
 pub type Radius = i32 where 1 <= it <= 32
 
 fn Stream.amount_at(self, x: Place, y: Place) -> Amount {
+  claim result <= @amount
+  claim if x == @x and y == @y { result == @amount }
+  claim if (x - @x) * (x - @x) + (y - @y) * (y - @y) >= @radius * @radius { result == 0 }
+
   reach = @radius * @radius
   distance = (x - @x) * (x - @x) + (y - @y) * (y - @y)
   if distance >= reach { 0 } else { @amount * (reach - distance) / reach }
 }
 
 pub fn Tray.pour(edit self, stream: Stream) {
+  // Each cell gets just what lands on it.
+  claim every at, cell in @grid.cells.items() {
+    amount = stream.amount_at(i32(at % @grid.width), i32(at / @grid.width))
+    is_poured((old self).grid.cells.items()[at], cell, stream.chemical, amount)
+  }
+
   @grid.update((x, y, edit cell) => cell.pour(stream.chemical, stream.amount_at(i32(x), i32(y))))
   proof cell_by_cell((old self).grid.cells.items(), @grid.cells.items(), :spent, -1)
 }
