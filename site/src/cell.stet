@@ -111,6 +111,9 @@ pub fn Cell.soak(edit self, stirring: Share) {
   claim @fresh() == old @fresh() and @spent() == old @spent()
   claim identical(self, Cell { ..old self, bath: @bath, film: @film })
 
+  // Unused developer gets to the paper, as much of it as the film can hold.
+  claim if @spent() == 0 { @film.fresh >= min(@fresh(), film_volume) }
+
   move(@film.fresh / 2 * stirring / (whole / 2), edit @film.fresh, edit @bath.fresh)
   move(@film.spent / 2 * stirring / (whole / 2), edit @film.spent, edit @bath.spent)
 
@@ -129,6 +132,13 @@ fn move(wanted: i32, edit from: Amount, edit to: Amount) {
   to += amount
 }
 
+pub spec fn can_darken(cell: Cell) -> Bool {
+  not cell.is_stopped
+    and cell.silver < cell.exposure
+    and cell.film.fresh > 0
+    and cell.film.spent < capacity
+}
+
 // `rounding` is added to the amount before it's rounded down. It should vary from step to step, or
 // else a smooth gray would split into blotches.
 pub fn Cell.develop(edit self, stirring: Share, rounding: Share) {
@@ -138,8 +148,7 @@ pub fn Cell.develop(edit self, stirring: Share, rounding: Share) {
   claim identical(self, Cell { ..old self, film: @film, silver: @silver })
 
   // It darkens whenever it can, and never otherwise.
-  claim (@silver > old @silver)
-    == old (not @is_stopped and @silver < @exposure and @film.fresh > 0 and @film.spent < capacity)
+  claim (@silver > old @silver) == can_darken(old self)
 
   if @is_stopped or @silver >= @exposure { return }
   room = min(@exposure - @silver, capacity - @film.spent)

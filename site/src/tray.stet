@@ -1,7 +1,10 @@
 // The whole tray. Other modules can only change it through these methods, so the rules here hold
 // whatever currents, light or pouring they ask for.
 import graphics { Extent, Grid }
-import ./cell { Amount, Cell, Chemical, Share, Silver, follows, is_poured, is_stopped_by_stop_bath }
+import ./cell {
+  Amount, Cell, Chemical, Share, Silver, can_darken, follows, full_exposure, is_poured,
+  is_stopped_by_stop_bath,
+}
 import ./trade { Current, Liquid, held, total, trade }
 
 // Each round of trades works out the new cells from the old, so the two grids take turns.
@@ -31,6 +34,12 @@ pub type Tray { pub readonly grid: Grid<Cell>, spare: Grid<Cell> }
       cell.exposure == (old self).grid.cells.items()[at].exposure
     }
   }
+  // Only developing darkens a cell.
+  claim every method except [develop] {
+    every at, cell in @grid.cells.items() {
+      cell.silver == (old self).grid.cells.items()[at].silver
+    }
+  }
   // Only pouring adds developer, and all of it is either still fresh or has darkened silver.
   claim every method except [pour] {
     developer_in(@grid.cells.items()) == developer_in((old self).grid.cells.items())
@@ -45,6 +54,12 @@ spec fn all_follow(before: [Cell], after: [Cell]) -> Bool {
   after.size == before.size and every at, cell in after { follows(before[at], cell) }
 }
 
+// No cell was passed over: each has darkened, or else it can't.
+pub spec fn none_idle(before: [Cell], after: [Cell]) -> Bool {
+  after.size == before.size
+    and every at, cell in after { cell.silver > before[at].silver or not can_darken(cell) }
+}
+
 pub fn Tray.new(width: Extent, height: Extent) -> Tray {
   claim developer_in(result.grid.cells.items()) == 0 and is_balanced(result.grid.cells.items())
 
@@ -53,6 +68,12 @@ pub fn Tray.new(width: Extent, height: Extent) -> Tray {
 }
 
 pub fn Tray.expose(edit self, light: Grid<Silver>) {
+  // Each cell gets just the light that falls on it.
+  claim every at, cell in @grid.cells.items() {
+    dose = light.at(at % @grid.width, at / @grid.width)
+    cell.exposure == min((old self).grid.cells.items()[at].exposure + dose, full_exposure)
+  }
+
   @grid.update((x, y, edit cell) => cell.expose(light.at(x, y)))
   proof cell_by_cell((old self).grid.cells.items(), @grid.cells.items(), :spent, -1)
 }
@@ -91,6 +112,21 @@ pub fn Tray.flow(edit self, currents: Grid<Current>) {
 }
 
 pub fn Tray.develop(edit self, stirring: Grid<Share>, rounding: Share) {
+  spec before = (old self).grid.cells.items()
+  claim none_idle(before, @grid.cells.items())
+
+  // Every cell is treated alike, wherever it lies.
+  claim every at, cell in @grid.cells.items() {
+    cell == developed(before[at], stirring.at(at % @grid.width, at / @grid.width), rounding)
+  }
+
+  // Exposed paper doesn't stay white under fresh developer, unless it has been stopped.
+  claim every at, was in before {
+    if was.silver < was.exposure and was.fresh() > 0 and was.spent() == 0 and not was.is_stopped {
+      @grid.cells.items()[at].silver > was.silver
+    }
+  }
+
   @grid.update((x, y, edit cell) => {
     cell.soak(stirring.at(x, y))
     cell.develop(stirring.at(x, y), rounding)
@@ -98,6 +134,13 @@ pub fn Tray.develop(edit self, stirring: Grid<Share>, rounding: Share) {
 
   proof cell_by_cell((old self).grid.cells.items(), @grid.cells.items(), :spent, -1)
   proof cell_by_cell((old self).grid.cells.items(), @grid.cells.items(), :fresh, 1)
+}
+
+// What one cell would become by itself. Only the claim above uses this.
+fn developed(take cell: Cell, stirring: Share, rounding: Share) -> Cell {
+  cell.soak(stirring)
+  cell.develop(stirring, rounding)
+  cell
 }
 
 // If a liquid changes in step with the silver in each cell, then it does so in the whole tray.
