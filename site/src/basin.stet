@@ -1,23 +1,49 @@
 // The tray and its currents, stepped together.
-import graphics { Extent }
+import graphics { Extent, Grid }
 import shading { Vec2 }
 import ./brush { Brush }
-import ./cell
+import ./cell { Cell, Silver }
 import ./currents { Currents }
-import ./tray { Tray }
+import ./trade { total }
+import ./tray {
+  Stream, Tray, all_follow, developer_in, is_balanced, is_blank, none_idle, same_exposure,
+}
 
 pub const steps_per_second = 60
 pub const rounds_per_step = 4
 
-pub type Basin { pub tray: Tray, pub readonly currents: Currents, steps: Size = 0 }
+// The tray's rules hold here too, so nothing can get around them by swapping it for another.
+pub type Basin { pub readonly tray: Tray, pub readonly currents: Currents, steps: Size = 0 }
+  claim every method {
+    if is_balanced((old self).cells()) { is_balanced(@cells()) }
+  }
+  claim every method { all_follow((old self).cells(), @cells()) }
+  claim every method { @tray.grid.width == old @tray.grid.width }
+  claim every method except [expose] { same_exposure((old self).cells(), @cells()) }
+  claim every method except [pour] {
+    developer_in(@cells()) == developer_in((old self).cells())
+      and total(@cells(), :stop) == total((old self).cells(), :stop)
+  }
+
+pub spec fn Basin.cells(self) -> [Cell] { @tray.grid.cells.items() }
 
 pub fn Basin.new(width: Extent, height: Extent) -> Basin {
+  claim is_blank(result.cells()) and is_balanced(result.cells())
+  claim result.tray.grid.width == width and result.tray.grid.height == height
+
   Basin { tray: Tray(width, height), currents: Currents(width, height) }
 }
 
+pub fn Basin.expose(edit self, light: Grid<Silver>) { @tray.expose(light) }
+pub fn Basin.pour(edit self, stream: Stream) { @tray.pour(stream) }
+
 pub fn Basin.step(edit self, tilt: Vec2, brush: Brush) {
+  claim none_idle((old self).cells(), @cells())
+
   @currents.carry(rounds_per_step, brush)
   for _ in 0..rounds_per_step {
+    invariant all_follow((old self).cells(), @cells())
+
     @currents.accelerate(@tray.grid, tilt)
     @tray.flow(@currents.proposed)
   }

@@ -13,9 +13,9 @@ fn half_exposed() -> Basin {
     dose = if x < 24 { 0 } else { full_exposure }
   })
 
-  basin.tray.expose(light)
+  basin.expose(light)
   for x in 0..length {
-    basin.tray.pour(Stream { chemical: :developer, x: i32(x), y: 0, radius: 1, amount: 200_000 })
+    basin.pour(Stream { chemical: :developer, x: i32(x), y: 0, radius: 1, amount: 200_000 })
   }
 
   basin
@@ -46,7 +46,7 @@ test "rocking develops an edge and the middle alike" {
 
 test "a puddle spreads until it's level" {
   var basin = Basin(length, 1)
-  basin.tray.pour(Stream { chemical: :developer, x: 10, y: 0, radius: 16, amount: 900_000 })
+  basin.pour(Stream { chemical: :developer, x: 10, y: 0, radius: 16, amount: 900_000 })
   basin.run(8, _ => Vec2.zero())
   depths = basin.tray.grid.cells.items().map(each => each.depth())
   expect depths.all(depth => (depth - depths[0]).abs() < depths[0] / 50)
@@ -60,8 +60,8 @@ test "liquid runs to the low end of a tilted tray" {
 
 test "a brush stroke darkens the paper at once, in streaks" {
   var basin = Basin(30, 60), brush = Brush { at: vec2(-10, 25), heading: vec2(1, 0), pressure: 1 }
-  basin.tray.expose(Grid.filled(30, 60, Silver(full_exposure)))
-  basin.tray.pour(Stream { chemical: :developer, x: 15, y: 30, radius: 32, amount: 200_000 })
+  basin.expose(Grid.filled(30, 60, Silver(full_exposure)))
+  basin.pour(Stream { chemical: :developer, x: 15, y: 30, radius: 32, amount: 200_000 })
   for step in 0..20 {
     brush.follow(vec2(F32(step) * 3, 25), true, true)
     basin.step(Vec2.zero(), brush)
@@ -77,13 +77,7 @@ test "the smallest ripples die away, and don't stir a tray that's left alone" {
   var basin = Basin(30, 30)
   for at in 0..900 {
     amount = i32(200_000 + (shading.random(at) * 10_000).to_int_clamped(0, 10_000))
-    basin.tray.pour(Stream {
-      chemical: :developer,
-      x: i32(at % 30),
-      y: i32(at / 30),
-      radius: 1,
-      amount,
-    })
+    basin.pour(Stream { chemical: :developer, x: i32(at % 30), y: i32(at / 30), radius: 1, amount })
   }
 
   basin.run(4, _ => Vec2.zero())

@@ -3,7 +3,7 @@ import ./tray { Stream }
 
 test "a bubble drifts away from the jug, and one on dry paper bursts" {
   var basin = Basin(layout.columns, layout.rows), bubbles = none_yet()
-  basin.tray.pour(Stream { chemical: :developer, x: 100, y: 100, radius: 30, amount: 400_000 })
+  basin.pour(Stream { chemical: :developer, x: 100, y: 100, radius: 30, amount: 400_000 })
   churn(edit bubbles, vec2(115, 100), 0)
   churn(edit bubbles, vec2(250, 100), 1)
   start = bubbles.items()[0].at

@@ -30,9 +30,7 @@ pub type Tray { pub readonly grid: Grid<Cell>, spare: Grid<Cell> }
   }
   // Only light changes how dark a cell may get.
   claim every method except [expose] {
-    every at, cell in @grid.cells.items() {
-      cell.exposure == (old self).grid.cells.items()[at].exposure
-    }
+    same_exposure((old self).grid.cells.items(), @grid.cells.items())
   }
   // Only developing darkens a cell.
   claim every method except [develop] {
@@ -46,12 +44,21 @@ pub type Tray { pub readonly grid: Grid<Cell>, spare: Grid<Cell> }
   }
 
 spec fn silver_in(cells: [Cell]) -> Int { cells.sum(cell => cell.silver) }
-spec fn developer_in(cells: [Cell]) -> Int { total(cells, :fresh) + silver_in(cells) }
+pub spec fn developer_in(cells: [Cell]) -> Int { total(cells, :fresh) + silver_in(cells) }
 
-spec fn is_balanced(cells: [Cell]) -> Bool { total(cells, :spent) == silver_in(cells) }
+pub spec fn is_balanced(cells: [Cell]) -> Bool { total(cells, :spent) == silver_in(cells) }
 
-spec fn all_follow(before: [Cell], after: [Cell]) -> Bool {
+pub spec fn all_follow(before: [Cell], after: [Cell]) -> Bool {
   after.size == before.size and every at, cell in after { follows(before[at], cell) }
+}
+
+pub spec fn same_exposure(before: [Cell], after: [Cell]) -> Bool {
+  after.size == before.size and every at, cell in after { cell.exposure == before[at].exposure }
+}
+
+// No light or liquid has reached any cell.
+pub spec fn is_blank(cells: [Cell]) -> Bool {
+  every cell in cells { cell == Cell() }
 }
 
 // No cell was passed over: each has darkened, or else it can't.
@@ -62,6 +69,7 @@ pub spec fn none_idle(before: [Cell], after: [Cell]) -> Bool {
 
 pub fn Tray.new(width: Extent, height: Extent) -> Tray {
   claim developer_in(result.grid.cells.items()) == 0 and is_balanced(result.grid.cells.items())
+  claim is_blank(result.grid.cells.items())
 
   dry = Grid.filled(width, height, Cell())
   Tray { grid: dry, spare: dry }

@@ -197,7 +197,7 @@ pub fn World.step(edit self) {
 fn World.pour(edit self, pouring: Pouring) {
   stream = pouring.stream() else return
   if @stage is :dry { @wet_the_paper() }
-  @basin.tray.pour(stream)
+  @basin.pour(stream)
   if @steps % pouring.spout.steps_per_bubble == 0 {
     bubbles.churn(edit @bubbles, pouring.at, @steps)
   }
@@ -235,7 +235,7 @@ fn World.wet_the_paper(edit self) {
   @enlarger.switch_off()
   @record_light()
   if @hand.tool.needs_dry_paper { @choose(:rock) }
-  @basin.tray.expose(@sheet.light_owed(@basin.tray.grid))
+  @basin.expose(@sheet.light_owed(@basin.tray.grid))
   @stage = :wet
 }
 
