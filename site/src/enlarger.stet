@@ -11,6 +11,10 @@ pub type Enlarger { timer: Size = 0, unrecorded: Int = 0, total: Int = 0 }
 pub fn Enlarger.new() -> Enlarger { Enlarger {} }
 
 pub fn Enlarger.is_on(self) -> Bool { @timer > 0 }
+
+// It's off, and has no light saved up that could still reach the paper.
+pub spec fn Enlarger.is_done(self) -> Bool { @timer == 0 and @unrecorded == 0 }
+
 pub fn Enlarger.percent(self) -> Int { @total * 100 / full_steps }
 
 // It goes off by itself when the paper has had a whole exposure, or a whole number of them.

@@ -22,6 +22,8 @@ pub fn Sheet.new(detail: Detail) -> Sheet {
   Sheet { light: blank, ink: blank, detail }
 }
 
+pub spec fn Sheet.has_same_light(self, other: Sheet) -> Bool { identical(@light, other.light) }
+
 // The ink is on a glass plate, which is kept for the next sheet.
 pub fn Sheet.replace_paper(edit self) {
   @light.update((_, _, edit light) => { light = 0 })

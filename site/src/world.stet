@@ -5,7 +5,7 @@ import ./arrangement { Arrangement }
 import ./basin { Basin, steps_per_second }
 import ./brush { Brush }
 import ./bubbles { Bubble }
-import ./cell { Chemical }
+import ./cell { Cell, Chemical }
 import ./enlarger { Enlarger }
 import ./hand { Hand, Tool }
 import ./handling { Handling, Treatment }
@@ -15,6 +15,7 @@ import ./pouring { Flood, Pouring }
 import ./rocking
 import ./sheet { Sheet }
 import ./tally { Tally }
+import ./tray { all_follow, developer_in, is_balanced, is_blank, none_idle, same_exposure }
 
 // The paper is dry until the first liquid lands, and it can only be exposed while it's dry.
 // It's finished when stop bath has reached all of it.
@@ -61,8 +62,30 @@ pub type World {
   pub readonly fades: Fades = Fades {},
   pub readonly steps: Size = 0,
 }
+  // No light falls on paper that has been wet.
+  claim @stage is :dry or @enlarger.is_done()
+  // The tray always holds exactly one unit of spent developer for each unit of dark silver.
+  claim every pub method {
+    if is_balanced((old self).cells()) { is_balanced(@cells()) }
+  }
+  // For as long as a sheet is in the tray, no cell fades and no stopped cell changes its shade.
+  claim every pub method {
+    if @sheet_number == old @sheet_number { all_follow((old self).cells(), @cells()) }
+  }
+  // Wet paper never dries, and the light that it had is all that it ever gets.
+  claim every pub method {
+    if @sheet_number == old @sheet_number and old @stage is not :dry {
+      @stage is not :dry
+        and same_exposure((old self).cells(), @cells())
+        and @sheet.has_same_light(old @sheet)
+    }
+  }
+
+spec fn World.cells(self) -> [Cell] { @basin.cells() }
 
 pub fn World.new(seed: Int) -> World {
+  claim is_blank(result.cells()) and is_balanced(result.cells())
+
   World {
     arrangement: Arrangement(seed),
     sheet: Sheet(5),
@@ -76,6 +99,13 @@ pub fn World.new(seed: Int) -> World {
 // ## Commands
 
 pub fn World.obey(edit self, command: Command) {
+  // Only time changes what's in the tray, unless the person asks for a new sheet.
+  claim if command is :new_sheet {
+    @sheet_number > old @sheet_number and @stage is :dry and is_blank(@cells())
+  } else {
+    @sheet_number == old @sheet_number and identical(@basin, old @basin)
+  }
+
   match command {
     :choose(tool) => @choose(tool)
     :press(place) => @press(place)
@@ -160,9 +190,10 @@ fn World.start_new_sheet(edit self) {
   @choose(:arrange)
 }
 
-// A count takes a while to come back from the GPU, so it may be of a sheet that has gone.
+// A count takes a while to come back from the GPU, so it may be of a sheet that has gone. Dry paper
+// has nothing to count.
 fn World.note(edit self, sheet_number: Int, tally: Tally) {
-  if sheet_number != @sheet_number { return }
+  if sheet_number != @sheet_number or @stage is :dry { return }
   @tally = tally
   if tally.percent_stopped() < 100 { return }
   @stage = :finished
@@ -173,6 +204,9 @@ fn World.note(edit self, sheet_number: Int, tally: Tally) {
 // ## Time
 
 pub fn World.step(edit self) {
+  claim @sheet_number == old @sheet_number
+  claim @stage is :dry or none_idle((old self).cells(), @cells())
+
   @steps += 1
   @enlarger.step()
   @brush.follow(@hand.at, @hand.tool is :brush, @hand.is_down)

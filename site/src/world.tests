@@ -66,6 +66,12 @@ test "a late count of the last sheet doesn't finish the next" {
   expect world.stage is :dry and world.tally == Tally {}
 }
 
+test "no count finishes dry paper, which may still be under the enlarger" {
+  var world = World(1)
+  world.obey_all([:switch_enlarger, :counted(0, all_stopped)])
+  expect world.stage is :dry
+}
+
 test "the dropper stops the cells under it, and leaves the rest" {
   var world = World(1)
   world.obey_all([:choose(:dropper), :press(vec2(200, 60))])
