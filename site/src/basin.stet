@@ -6,7 +6,8 @@ import ./cell { Cell, Silver }
 import ./currents { Currents }
 import ./trade { total }
 import ./tray {
-  Stream, Tray, all_follow, developer_in, is_balanced, is_blank, none_idle, same_exposure,
+  Stream, Tray, all_follow, developer_in, is_balanced, is_blank, none_idle,
+  none_stopped_without_stop_bath, same_exposure,
 }
 
 pub const steps_per_second = 60
@@ -18,6 +19,7 @@ pub type Basin { pub readonly tray: Tray, pub readonly currents: Currents, steps
     if is_balanced((old self).cells()) { is_balanced(@cells()) }
   }
   claim every method { all_follow((old self).cells(), @cells()) }
+  claim every method { none_stopped_without_stop_bath((old self).cells(), @cells()) }
   claim every method { @tray.grid.width == old @tray.grid.width }
   claim every method except [expose] { same_exposure((old self).cells(), @cells()) }
   claim every method except [pour] {
@@ -35,7 +37,15 @@ pub fn Basin.new(width: Extent, height: Extent) -> Basin {
 }
 
 pub fn Basin.expose(edit self, light: Grid<Silver>) { @tray.expose(light) }
-pub fn Basin.pour(edit self, stream: Stream) { @tray.pour(stream) }
+
+pub fn Basin.pour(edit self, stream: Stream) {
+  claim match stream.chemical {
+    :developer => total(@cells(), :stop) == total((old self).cells(), :stop)
+    :stop_bath => developer_in(@cells()) == developer_in((old self).cells())
+  }
+
+  @tray.pour(stream)
+}
 
 pub fn Basin.step(edit self, tilt: Vec2, brush: Brush) {
   claim none_idle((old self).cells(), @cells())
@@ -43,6 +53,7 @@ pub fn Basin.step(edit self, tilt: Vec2, brush: Brush) {
   @currents.carry(rounds_per_step, brush)
   for _ in 0..rounds_per_step {
     invariant all_follow((old self).cells(), @cells())
+    invariant none_stopped_without_stop_bath((old self).cells(), @cells())
 
     @currents.accelerate(@tray.grid, tilt)
     @tray.flow(@currents.proposed)

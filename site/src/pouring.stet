@@ -37,6 +37,8 @@ pub fn Flood.new(chemical: Chemical) -> Flood { Flood { chemical } }
 
 // Moves the jug on by a step. Returns none once it's empty.
 pub fn Flood.step(edit self) -> Pouring? {
+  claim if result is some(pouring) { pouring.spout.chemical == old @chemical }
+
   @steps += 1
   seconds = F32(@steps) / steps_per_second
   match @chemical {

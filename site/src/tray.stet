@@ -24,6 +24,9 @@ pub type Tray { pub readonly grid: Grid<Cell>, spare: Grid<Cell> }
       is_stopped_by_stop_bath((old self).grid.cells.items()[at], cell)
     }
   }
+  claim every method {
+    none_stopped_without_stop_bath((old self).grid.cells.items(), @grid.cells.items())
+  }
   // Stop bath is neither made nor lost, once it has been poured.
   claim every method except [pour] {
     total(@grid.cells.items(), :stop) == total((old self).grid.cells.items(), :stop)
@@ -54,6 +57,14 @@ pub spec fn all_follow(before: [Cell], after: [Cell]) -> Bool {
 
 pub spec fn same_exposure(before: [Cell], after: [Cell]) -> Bool {
   after.size == before.size and every at, cell in after { cell.exposure == before[at].exposure }
+}
+
+// Where there's no stop bath at all, no more cells get stopped.
+pub spec fn none_stopped_without_stop_bath(before: [Cell], after: [Cell]) -> Bool {
+  after.size == before.size
+    and if total(after, :stop) == 0 {
+      every at, cell in after { cell.is_stopped == before[at].is_stopped }
+    }
 }
 
 // No light or liquid has reached any cell.
@@ -106,6 +117,12 @@ pub fn Tray.pour(edit self, stream: Stream) {
   claim every at, cell in @grid.cells.items() {
     amount = stream.amount_at(i32(at % @grid.width), i32(at / @grid.width))
     is_poured((old self).grid.cells.items()[at], cell, stream.chemical, amount)
+  }
+
+  // Neither jug changes how much there is of the other's liquid.
+  claim match stream.chemical {
+    :developer => total(@grid.cells.items(), :stop) == total((old self).grid.cells.items(), :stop)
+    :stop_bath => developer_in(@grid.cells.items()) == developer_in((old self).grid.cells.items())
   }
 
   @grid.update((x, y, edit cell) => cell.pour(stream.chemical, stream.amount_at(i32(x), i32(y))))

@@ -15,7 +15,11 @@ import ./pouring { Flood, Pouring }
 import ./rocking
 import ./sheet { Sheet }
 import ./tally { Tally }
-import ./tray { all_follow, developer_in, is_balanced, is_blank, none_idle, same_exposure }
+import ./trade { total }
+import ./tray {
+  all_follow, developer_in, is_balanced, is_blank, none_idle, none_stopped_without_stop_bath,
+  same_exposure,
+}
 
 // The paper is dry until the first liquid lands, and it can only be exposed while it's dry.
 // It's finished when stop bath has reached all of it.
@@ -65,15 +69,19 @@ pub type World {
   // No light falls on paper that has been wet.
   claim @stage is :dry or @enlarger.is_done()
   // The tray always holds exactly one unit of spent developer for each unit of dark silver.
-  claim every pub method {
+  claim every method {
     if is_balanced((old self).cells()) { is_balanced(@cells()) }
   }
   // For as long as a sheet is in the tray, no cell fades and no stopped cell changes its shade.
-  claim every pub method {
-    if @sheet_number == old @sheet_number { all_follow((old self).cells(), @cells()) }
+  claim every method {
+    if @sheet_number == old @sheet_number {
+      all_follow((old self).cells(), @cells())
+    } else {
+      is_blank(@cells())
+    }
   }
   // Wet paper never dries, and the light that it had is all that it ever gets.
-  claim every pub method {
+  claim every method {
     if @sheet_number == old @sheet_number and old @stage is not :dry {
       @stage is not :dry
         and same_exposure((old self).cells(), @cells())
@@ -206,6 +214,13 @@ fn World.note(edit self, sheet_number: Int, tally: Tally) {
 pub fn World.step(edit self) {
   claim @sheet_number == old @sheet_number
   claim @stage is :dry or none_idle((old self).cells(), @cells())
+  claim none_stopped_without_stop_bath((old self).cells(), @cells())
+
+  // The amount of each liquid only changes while the person is pouring that liquid.
+  claim (old self).may_pour(:developer)
+    or developer_in(@cells()) == developer_in((old self).cells())
+  claim (old self).may_pour(:stop_bath)
+    or total(@cells(), :stop) == total((old self).cells(), :stop)
 
   @steps += 1
   @enlarger.step()
@@ -228,7 +243,20 @@ pub fn World.step(edit self) {
   }
 }
 
+spec fn World.may_pour(self, chemical: Chemical) -> Bool {
+  @flood?.chemical == chemical or match chemical {
+    :developer => @hand.is_using(:jug) or @hand.is_using(:brush)
+    :stop_bath => @hand.is_using(:dropper)
+  }
+}
+
 fn World.pour(edit self, pouring: Pouring) {
+  claim none_stopped_without_stop_bath((old self).cells(), @cells())
+  claim match pouring.spout.chemical {
+    :developer => total(@cells(), :stop) == total((old self).cells(), :stop)
+    :stop_bath => developer_in(@cells()) == developer_in((old self).cells())
+  }
+
   stream = pouring.stream() else return
   if @stage is :dry { @wet_the_paper() }
   @basin.pour(stream)
@@ -252,6 +280,9 @@ fn World.wanted_tilt(self) -> Vec2 {
 }
 
 fn World.next_pouring(edit self) -> Pouring? {
+  claim if result is some(pouring) { (old self).may_pour(pouring.spout.chemical) }
+  claim identical(self, World { ..old self, flood: @flood })
+
   if edit @flood is some(flood) and flood.step() is some(pouring) { return pouring }
   @flood = none
   if @hand.is_using(:jug) { return Pouring { spout: :jug, at: @hand.at } }
@@ -266,6 +297,8 @@ fn World.next_pouring(edit self) -> Pouring? {
 }
 
 fn World.wet_the_paper(edit self) {
+  proved require @stage is :dry
+
   @enlarger.switch_off()
   @record_light()
   if @hand.tool.needs_dry_paper { @choose(:rock) }
