@@ -6,31 +6,83 @@ import ./cell { Cell }
 import ./layout { center_of_cell, paper_columns, paper_corner, paper_rows }
 import ./sheet { Sheet }
 
+must only panic explicitly
+
 const paper_white: Rgb = rgb(0.9, 0.88, 0.84)
 
 // Fine silver holds back blue a little more than red, which makes the grays warm.
 const silver_density: Rgb = rgb(4.7, 4.9, 5.2)
 
-// A cell's silver is shared among its specks in proportion to their light, so no speck is darker
-// than its own exposure allows.
 pub fn color_at(sheet: Sheet, cells: Grid<Cell>, place: Vec2) -> Rgb {
-  darkness = sheet.light_at(place) * share_developed(cells, place)
+  darkness = darkness_of(sheet.light_at(place), blend(cells, spot_at(place)))
   grain = 0.93 + noise(place * 2.6) * 0.14
   paper_white * (silver_density * (-darkness * (0.48 + darkness * 0.52) * grain)).map(exp)
 }
 
-// The share of the exposed silver that has darkened, blended from the four nearest cells.
-fn share_developed(cells: Grid<Cell>, place: Vec2) -> F32 {
-  corner = (place - 0.5).map(floor)
-  (x, y) = (corner.x.to_int_clamped(-1, 16384), corner.y.to_int_clamped(-1, 16384))
-  along = place - 0.5 - corner
-  above = amounts(cells.at(x, y)).mix(amounts(cells.at(x + 1, y)), along.x)
-  below = amounts(cells.at(x, y + 1)).mix(amounts(cells.at(x + 1, y + 1)), along.x)
-  blended = above.mix(below, along.y)
-  blended.x / max(blended.y, 1)
+// A cell's silver is shared among its specks in proportion to their light.
+fn darkness_of(light: F32, around: Blend) -> F32 {
+  // So no speck is darker than its own light allows, but for rounding.
+  claim if 0 <= light <= 2 { 0 <= result <= light + 0.00001 }
+
+  // It stays white until some silver has darkened, and shows all of its light when all has.
+  claim if 0 <= light <= 2 and around.silver == 0 { result == 0 }
+  claim if 0 <= light <= 2 and around.silver == around.exposure >= parts * parts {
+    result >= light - 0.00001
+  }
+
+  light * (F32(around.silver) / F32(max(around.exposure, parts * parts)))
 }
 
-fn amounts(cell: Cell) -> Vec2 { vec2(F32(cell.silver), F32(cell.exposure)) }
+// ## Between the cells
+
+// Cells are blended in whole numbers, since only a proof about those holds on every GPU.
+const parts = 128
+type Along = i32 where 0 <= it <= parts
+
+// A place that's `across` and `down` from the middle of cell (x, y), in parts of a cell.
+type Index = Int where -1 <= it <= 16384
+data Spot { x: Index, y: Index, across: Along, down: Along }
+
+fn spot_at(place: Vec2) -> Spot {
+  corner = (place - 0.5).map(floor)
+  along = (place - 0.5 - corner) * parts + 0.5
+  Spot {
+    x: corner.x.to_int_clamped(-1, 16384),
+    y: corner.y.to_int_clamped(-1, 16384),
+    across: i32(along.x.to_int_clamped(0, parts)),
+    down: i32(along.y.to_int_clamped(0, parts)),
+  }
+}
+
+spec fn corners(cells: Grid<Cell>, spot: Spot) -> [Cell] {
+  (x, y) = (spot.x, spot.y)
+  [cells.at(x, y), cells.at(x + 1, y), cells.at(x, y + 1), cells.at(x + 1, y + 1)]
+}
+
+// The silver and exposure at a spot, each multiplied by `parts` squared.
+type Blend { silver: i32, exposure: i32 }
+  claim 0 <= @silver <= @exposure
+
+fn blend(cells: Grid<Cell>, spot: Spot) -> Blend {
+  claim if corners(cells, spot).all(cell => cell.silver == 0) { result.silver == 0 }
+  claim if corners(cells, spot).all(cell => cell.silver == cell.exposure) {
+    result.silver == result.exposure
+  }
+
+  (x, y) = (spot.x, spot.y)
+  above = amounts(cells.at(x, y)).mix(amounts(cells.at(x + 1, y)), spot.across)
+  below = amounts(cells.at(x, y + 1)).mix(amounts(cells.at(x + 1, y + 1)), spot.across)
+  above.mix(below, spot.down)
+}
+
+fn amounts(cell: Cell) -> Blend { Blend { silver: cell.silver, exposure: cell.exposure } }
+
+inline fn Blend.mix(self, other: Blend, along: Along) -> Blend {
+  Blend {
+    silver: @silver * (parts - along) + other.silver * along,
+    exposure: @exposure * (parts - along) + other.exposure * along,
+  }
+}
 
 // ## The finished print
 
