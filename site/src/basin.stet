@@ -20,7 +20,9 @@ pub type Basin { pub readonly tray: Tray, pub readonly currents: Currents, steps
   }
   claim every method { all_follow((old self).cells(), @cells()) }
   claim every method { none_stopped_without_stop_bath((old self).cells(), @cells()) }
-  claim every method { @tray.grid.width == old @tray.grid.width }
+  claim every method {
+    @tray.grid.width == old @tray.grid.width and @tray.grid.height == old @tray.grid.height
+  }
   claim every method except [expose] { same_exposure((old self).cells(), @cells()) }
   claim every method except [pour] {
     developer_in(@cells()) == developer_in((old self).cells())

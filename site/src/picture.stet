@@ -5,6 +5,7 @@ import shading { Rgb, Vec2, exp, floor, noise, rgb, vec2 }
 import ./cell { Cell }
 import ./layout { center_of_cell, paper_columns, paper_corner, paper_rows }
 import ./sheet { Sheet }
+import ./tray { all_follow, same_exposure }
 
 must only panic explicitly
 
@@ -82,6 +83,36 @@ inline fn Blend.mix(self, other: Blend, along: Along) -> Blend {
     silver: @silver * (parts - along) + other.silver * along,
     exposure: @exposure * (parts - along) + other.exposure * along,
   }
+}
+
+// ## Where it has been stopped
+
+// Wherever the four cells around a place had been stopped, it's still exactly the same color.
+pub spec fn keeps_what_is_stopped(
+  sheet: Sheet,
+  cells: Grid<Cell>,
+  later_sheet: Sheet,
+  later: Grid<Cell>,
+) -> Bool {
+  every place: Vec2 {
+    if corners(cells, spot_at(place)).all(cell => cell.is_stopped) {
+      identical(color_at(later_sheet, later, place), color_at(sheet, cells, place))
+    }
+  }
+}
+
+pub proof fn stopped_places_keep_their_color(
+  sheet: Sheet,
+  cells: Grid<Cell>,
+  later_sheet: Sheet,
+  later: Grid<Cell>,
+) {
+  require later_sheet.has_same_light(sheet)
+    and later.width == cells.width
+    and later.height == cells.height
+  require all_follow(cells.cells.items(), later.cells.items())
+  require same_exposure(cells.cells.items(), later.cells.items())
+  claim keeps_what_is_stopped(sheet, cells, later_sheet, later)
 }
 
 // ## The finished print

@@ -11,6 +11,7 @@ import ./hand { Hand, Tool }
 import ./handling { Handling, Treatment }
 import ./jug { Jug }
 import ./layout { columns, rows }
+import ./picture { keeps_what_is_stopped }
 import ./pouring { Flood, Pouring }
 import ./rocking
 import ./sheet { Sheet }
@@ -86,6 +87,12 @@ pub type World {
       @stage is not :dry
         and same_exposure((old self).cells(), @cells())
         and @sheet.has_same_light(old @sheet)
+    }
+  }
+  // So whatever has been stopped looks the same, until there's a new sheet.
+  claim every pub method {
+    if @sheet_number == old @sheet_number and old @stage is not :dry {
+      keeps_what_is_stopped(old @sheet, old @basin.tray.grid, @sheet, @basin.tray.grid)
     }
   }
 
@@ -240,6 +247,15 @@ pub fn World.step(edit self) {
     room: ease(@fades.room, @stage is :finished, if @stage is :dry { 0.3 } else { 0.05 }),
     dye: ease(@fades.dye, @shows_dye, 0.12),
     lifted: ease(@fades.lifted, @stage is not :dry, 0.12),
+  }
+
+  proof if old @stage is not :dry {
+    picture.stopped_places_keep_their_color(
+      old @sheet,
+      old @basin.tray.grid,
+      @sheet,
+      @basin.tray.grid,
+    )
   }
 }
 

@@ -80,6 +80,38 @@ test "the dropper stops the cells under it, and leaves the rest" {
   expect not world.basin.tray.grid.at(200, 80).is_stopped
 }
 
+// The green of the paper, along a line from the middle of a drop of stop bath to well outside it.
+fn World.shades(self) -> List<F32> {
+  List.filled_by(40, k => {
+    picture.color_at(@sheet, @basin.tray.grid, vec2(200 + F32(k) * 0.6, 60.2)).g
+  })
+}
+
+test "a stopped patch looks the same after every command but a new sheet, while the rest goes on" {
+  set_time_limit(5m)
+  var world = World(1)
+  world.obey_all([:clear, :switch_enlarger])
+  world.run(60)
+  world.obey_all([:choose(:brush), :press(vec2(212, 60))])
+  world.run(10)
+  world.obey_all([:choose(:dropper), :press(vec2(200, 60))])
+  world.step()
+  before = world.shades()
+  expect before[..4].all(shade => shade < 0.88)
+
+  world.obey_all([:add_leaf, :add_key, :shuffle, :clear, :switch_enlarger, :keep_rocking(true)])
+  world.obey_all([:show_dye(true), :counted(0, Tally {})])
+  for tool in Tool.all {
+    world.obey_all([:choose(tool), :press(vec2(195, 60)), :move(vec2(205, 60))])
+    world.step()
+  }
+
+  world.obey_all([:release, :flood(:developer)])
+  world.step()
+  after = world.shades()
+  expect after[..4] == before[..4] and after[39] < before[39]
+}
+
 test "a new sheet has none of the last one's light or liquid" {
   set_time_limit(2m)
   var world = World(1)
