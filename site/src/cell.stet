@@ -6,6 +6,8 @@
 // other, which is why a still tray starves its dark areas though there's fresh developer just above
 // them.
 
+must only panic explicitly
+
 pub const capacity = 1_000_000
 
 // The film holds about a third of the developer that it takes to reach black.

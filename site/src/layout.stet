@@ -10,8 +10,10 @@ pub const tray_center: Vec2 = tray_size / 2
 
 pub const paper_columns = 240
 pub const paper_rows = 176
+pub const first_paper_column = (columns - paper_columns) / 2
+pub const first_paper_row = (rows - paper_rows) / 2
 pub const paper_size: Vec2 = vec2(paper_columns, paper_rows)
-pub const paper_corner: Vec2 = tray_center - paper_size / 2
+pub const paper_corner: Vec2 = vec2(first_paper_column, first_paper_row)
 
 // The part of the paper that's inside its white border.
 pub const picture_size: Vec2 = paper_size - 12
@@ -27,7 +29,10 @@ pub fn box_distance(from_center: Vec2, size: Vec2, rounding: F32) -> F32 {
   beyond.max(Vec2.zero()).length() + min(max(beyond.x, beyond.y), 0) - rounding
 }
 
-pub fn is_on_paper(place: Vec2) -> Bool { box_distance(place - tray_center, paper_size, 0) < 0 }
+pub inline fn is_on_paper(x: Int, y: Int) -> Bool {
+  first_paper_column <= x < first_paper_column + paper_columns
+    and first_paper_row <= y < first_paper_row + paper_rows
+}
 
 // The distance to the nearest point of a line that has these two ends.
 pub fn line_distance(place: Vec2, from: Vec2, to: Vec2) -> F32 {

@@ -37,6 +37,19 @@ test "the cells under the paper get its light once, however often they're brough
   expect tray.grid.at(88, 100).exposure == 0 and tray.grid.at(5, 5).exposure == 0
 }
 
+test "no light reaches the paper's edge or the floor beside it, which a flood needn't stop" {
+  var sheet = Sheet(5), tray = Tray(columns, rows)
+  sheet.expose([], 1)
+  tray.expose(sheet.light_owed(tray.grid))
+  for y in 0..rows {
+    for x in 0..columns {
+      is_well_inside = layout.is_on_paper(x - 2, y - 2) and layout.is_on_paper(x + 2, y + 2)
+      if is_well_inside { continue }
+      expect tray.grid.at(x, y).exposure == 0 and sheet.light_at(center_of_cell(x, y)) == 0
+    }
+  }
+}
+
 test "new paper has no light on it, and lies under the same drawing" {
   var sheet = Sheet(1)
   sheet.draw_line(vec2(200, 50), vec2(200, 50))

@@ -3,7 +3,9 @@
 import gpu
 import graphics { Grid }
 import ./cell { Cell, film_volume }
-import ./layout { center_of_cell, columns, is_on_paper, rows }
+import ./layout { columns, is_on_paper, rows }
+
+part tally_proof
 
 // The GPU adds up each row, which fits in 32 bits, and the page adds up the rows.
 // `stopped` counts cells of the paper.
@@ -11,18 +13,57 @@ pub data RowTally { fresh: i32 = 0, spent: i32 = 0, silver: i32 = 0, stopped: i3
 pub data Tally { fresh: Int = 0, spent: Int = 0, silver: Int = 0, stopped: Int = 0 }
 
 pub fn count_rows(cells: Grid<Cell>) -> gpu.Buffer<RowTally> {
-  gpu.Buffer.filled_by(rows, y => {
-    var row = RowTally {}
-    for x in 0..columns {
-      cell = cells.at(x, y)
-      row.fresh += cell.fresh()
-      row.spent += cell.spent()
-      row.silver += cell.silver
-      if cell.is_stopped and is_on_paper(center_of_cell(x, y)) { row.stopped += 1 }
-    }
+  claim is_count_of(result.items(), cells)
 
-    row
-  })
+  gpu.Buffer.filled_by(rows, y => count_row(cells, y))
+}
+
+inline fn count_row(cells: Grid<Cell>, y: Int) -> RowTally {
+  claim counts_row(result, cells, y, columns)
+
+  var row = RowTally {}
+  for x in 0..columns {
+    invariant counts_row(row, cells, y, x)
+
+    cell = cells.at(x, y)
+    row.fresh += cell.fresh()
+    row.spent += cell.spent()
+    row.silver += cell.silver
+    if cell.is_stopped and is_on_paper(x, y) { row.stopped += 1 }
+  }
+
+  row
+}
+
+// Every cell is counted, and just once.
+pub spec fn is_count_of(counted: [RowTally], cells: Grid<Cell>) -> Bool {
+  counted.size == rows and every y, row in counted { counts_row(row, cells, y, columns) }
+}
+
+spec fn counts_row(row: RowTally, cells: Grid<Cell>, y: Int, width: Size) -> Bool {
+  row.fresh == range_list(0, width).sum(x => cells.at(x, y).fresh())
+    and row.spent == range_list(0, width).sum(x => cells.at(x, y).spent())
+    and row.silver == range_list(0, width).sum(x => cells.at(x, y).silver)
+    and row.stopped == stopped_in_row(cells, y, width)
+}
+
+spec fn stopped_in_row(cells: Grid<Cell>, y: Int, width: Size) -> Int {
+  range_list(0, width).count(x => cells.at(x, y).is_stopped and is_on_paper(x, y))
+}
+
+spec fn is_row_stopped(cells: Grid<Cell>, y: Int, width: Size) -> Bool {
+  every x in 0..width {
+    if is_on_paper(x, y) { cells.at(x, y).is_stopped }
+  }
+}
+
+// A count comes to 100% when all of the paper has been stopped, and never sooner.
+pub proof fn is_full_when_all_is_stopped(counted: [RowTally], cells: Grid<Cell>) {
+  require is_count_of(counted, cells)
+  claim (add_up(counted).percent_stopped() >= 100)
+    == every y in 0..rows { is_row_stopped(cells, y, columns) }
+
+  rows_fill_up(counted, cells, rows)
 }
 
 pub fn add_up(counted: [RowTally]) -> Tally {

@@ -20,3 +20,16 @@ test "only the paper's cells count toward stopping, and one that's missed isn't 
   expect tally_of(each).stopped == 42_240 and tally_of(each).percent_stopped() == 100
   expect Tally { stopped: 42_239 }.percent_stopped() == 99
 }
+
+test "a count isn't full while a corner of the paper is missed, but the floor doesn't matter" {
+  var stopped = Cell()
+  stopped.pour(:stop_bath, 1)
+  corners = [(24, 20), (263, 20), (24, 195), (263, 195)]
+  beside = [(23, 20), (264, 20), (24, 19), (24, 196)]
+  for (missed_x, missed_y) in corners[..] + beside {
+    var cells = Grid.filled(columns, rows, stopped)
+    cells.update((x, y, edit cell) => if x == missed_x and y == missed_y { cell = Cell() })
+    percent = add_up(count_rows(cells).items()).percent_stopped()
+    expect percent == if corners.has((missed_x, missed_y)) { 99 } else { 100 }
+  }
+}

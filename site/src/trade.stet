@@ -6,6 +6,8 @@ import ./cell { Amount, Cell, Parcel, capacity, follows, is_stopped_by_stop_bath
 
 part trade_proof
 
+must only panic explicitly
+
 // A cell has four edges, so no more than a quarter of it may leave by each.
 pub const top_speed = whole / 4
 

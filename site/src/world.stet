@@ -121,6 +121,11 @@ pub fn World.obey(edit self, command: Command) {
     @sheet_number == old @sheet_number and identical(@basin, old @basin)
   }
 
+  // A print is finished by a full count of its own sheet, and by nothing else.
+  claim if command is not :new_sheet {
+    (@stage is :finished) == old (@stage is :finished or @is_finished_by(command))
+  }
+
   match command {
     :choose(tool) => @choose(tool)
     :press(place) => @press(place)
@@ -137,6 +142,11 @@ pub fn World.obey(edit self, command: Command) {
     :new_sheet => @start_new_sheet()
     :counted(sheet_number, tally) => @note(sheet_number, tally)
   }
+}
+
+spec fn World.is_finished_by(self, command: Command) -> Bool {
+  :counted(sheet_number, tally) = command else return false
+  @stage is :wet and sheet_number == @sheet_number and tally.percent_stopped() >= 100
 }
 
 fn World.choose(edit self, tool: Tool) {
@@ -219,7 +229,7 @@ fn World.note(edit self, sheet_number: Int, tally: Tally) {
 // ## Time
 
 pub fn World.step(edit self) {
-  claim @sheet_number == old @sheet_number
+  claim @sheet_number == old @sheet_number and (@stage is :finished) == old (@stage is :finished)
   claim @stage is :dry or none_idle((old self).cells(), @cells())
   claim none_stopped_without_stop_bath((old self).cells(), @cells())
 
@@ -228,6 +238,9 @@ pub fn World.step(edit self) {
     or developer_in(@cells()) == developer_in((old self).cells())
   claim (old self).may_pour(:stop_bath)
     or total(@cells(), :stop) == total((old self).cells(), :stop)
+
+  // A flood of stop bath never runs out by itself.
+  claim if old @flood?.chemical == :stop_bath { @flood?.chemical == :stop_bath }
 
   @steps += 1
   @enlarger.step()
@@ -267,6 +280,8 @@ spec fn World.may_pour(self, chemical: Chemical) -> Bool {
 }
 
 fn World.pour(edit self, pouring: Pouring) {
+  claim @stage == old @stage or (old @stage is :dry and @stage is :wet)
+  claim @flood == old @flood
   claim none_stopped_without_stop_bath((old self).cells(), @cells())
   claim match pouring.spout.chemical {
     :developer => total(@cells(), :stop) == total((old self).cells(), :stop)
