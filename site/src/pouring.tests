@@ -1,0 +1,99 @@
+// A flood of stop bath has to finish the print, however the tray is being treated. These tests use
+// the whole tray, since it's the far corners that might be missed.
+import ./cell { capacity }
+import ./tally { Tally }
+import ./world { World }
+
+fn World.run(edit self, steps: Int) {
+  for _ in 0..steps { @step() }
+}
+
+fn World.count(self) -> Tally { tally.add_up(tally.count_rows(@basin.tray.grid).items()) }
+fn World.depth_at(self, x: Int, y: Int) -> Int { @basin.tray.grid.at(x, y).depth() }
+
+fn exposed() -> World {
+  var world = World(1)
+  world.obey(:switch_enlarger)
+  world.run(120)
+  world
+}
+
+fn World.pour_jug(edit self) {
+  @obey(:flood(:developer))
+  @run(150)
+}
+
+// Floods it, and counts five times a second, as the page does.
+fn World.expect_to_finish(edit self) {
+  @obey(:flood(:stop_bath))
+  for _ in 0..9 * 5 {
+    @run(12)
+    @obey(:counted(0, @count()))
+    if @stage is :finished { break }
+  }
+
+  expect @stage is :finished and @flood is none
+  expect every y in 20..196 {
+    every x in 24..264 { @basin.tray.grid.at(x, y).is_stopped }
+  }
+
+  // Nothing anywhere in the tray darkens afterward, even under more developer.
+  finished = @count()
+  expect finished.silver == finished.spent > 0
+  @obey(:flood(:developer))
+  @run(20)
+  expect @count().silver == finished.silver
+}
+
+test "a flood of stop bath finishes a tray that's being rocked" {
+  set_time_limit(15m)
+  var world = exposed()
+  world.obey(:keep_rocking(true))
+  world.pour_jug()
+  world.run(120)
+  expect world.basin.currents.velocities.at(144, 108).length() > 0.1
+  world.expect_to_finish()
+}
+
+test "a flood of stop bath finishes a tray that's held tipped, up to its high corner" {
+  set_time_limit(15m)
+  var world = exposed()
+  world.pour_jug()
+  world.obey(:press(vec2(0, 0)))
+  world.run(300)
+  expect world.depth_at(263, 195) * 5 < world.depth_at(24, 20)
+  world.expect_to_finish()
+}
+
+// One dab of the brush.
+fn nearly_dry() -> World {
+  var world = exposed()
+  world.obey(:choose(:brush))
+  world.obey(:press(vec2(200, 105)))
+  world.run(3)
+  world.obey(:choose(:rock))
+  expect world.stage is :wet and world.depth_at(144, 108) == 0
+  world
+}
+
+test "a flood of stop bath finishes a tray that's nearly dry" {
+  set_time_limit(15m)
+  var world = nearly_dry()
+  world.expect_to_finish()
+}
+
+test "a flood of stop bath finishes a tray that's nearly dry and held tipped" {
+  set_time_limit(15m)
+  var world = nearly_dry()
+  world.obey(:press(vec2(288, 216)))
+  world.expect_to_finish()
+}
+
+test "a flood of stop bath finishes a tray that's full to the brim" {
+  set_time_limit(15m)
+  var world = exposed()
+  for _ in 0..9 { world.pour_jug() }
+  expect world.count().fresh > columns * rows * capacity * 9 / 10
+  expect world.basin.tray.grid.cells.items().count(each => each.bath.fresh == capacity) > 100
+  world.expect_to_finish()
+}
