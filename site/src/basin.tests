@@ -85,3 +85,48 @@ test "the smallest ripples die away, and don't stir a tray that's left alone" {
   expect depths.all(depth => (depth - depths[0]).abs() < 1000)
   expect basin.currents.velocities.cells.items().all(velocity => velocity.length() < 0.002)
 }
+
+// A square of tray that's filled to this depth, with `extra` more in the dark squares of a
+// checkerboard.
+fn checkered(depth: Int, extra: Int) -> Basin {
+  var basin = Basin(30, 30)
+  for at in 0..900 {
+    (x, y) = (i32(at % 30), i32(at / 30))
+    amount = i32(depth + (x + y) % 2 * extra)
+    basin.pour(Stream { chemical: :developer, x, y, radius: 1, amount })
+  }
+
+  basin
+}
+
+// How much deeper one diagonal is than the other, in the worst block of four cells. That's nothing
+// for an even slope, and `extra` for a checkerboard.
+fn Basin.checkering(self) -> Int {
+  var worst = 0
+  for y in 1..28 {
+    for x in 1..28 {
+      falling = @tray.grid.at(x, y).depth() + @tray.grid.at(x + 1, y + 1).depth()
+      rising = @tray.grid.at(x + 1, y).depth() + @tray.grid.at(x, y + 1).depth()
+      worst = max(worst, Int(falling - rising).abs() / 2)
+    }
+  }
+
+  worst
+}
+
+test "a checkerboard in the liquid is gone in a sixth of a second" {
+  var basin = checkered(each(100_000, 200_000, 400_000, 800_000), 40_000)
+  expect basin.checkering() == 40_000
+  for _ in 0..10 { basin.step(Vec2.zero(), Brush {}) }
+  expect basin.checkering() < 40_000 / 30
+}
+
+// Currents that calm a level tray may still grow one here, since a tipped tray has less drag.
+test "no checkerboard grows in a tray that's held tipped toward a corner" {
+  depth = each(100_000, 200_000, 400_000, 800_000)
+  var basin = checkered(depth, 0)
+  for _ in 0..4 {
+    basin.run(1, _ => vec2(0.7, 0.7))
+    expect basin.checkering() < depth / 200
+  }
+}

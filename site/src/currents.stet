@@ -12,6 +12,7 @@ pub const usual_depth: F32 = 200_000
 
 // Speeds are in cells for each round of trades. Waves travel at the square root of gravity.
 // With more gravity or viscosity, or less mixing in trade.stet, the smallest ripples grow.
+// basin.tests looks for the checkerboard that they make.
 const gravity: F32 = 0.21
 const steepest_slope: F32 = 0.0062
 const fastest: F32 = 0.24
