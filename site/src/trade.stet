@@ -44,6 +44,16 @@ fn stop_mixing(at: Int) -> Speed {
 
 // What cell number `at`, which is `here`, sends to the cell on its right or below it.
 fn parcel(at: Int, here: Cell, there: Cell, speed: Speed) -> Parcel {
+  // No edge inside the tray is a wall. When nothing flows, each liquid seeps toward the emptier
+  // cell.
+  claim if speed == 0 {
+    seeps(here.bath.fresh, there.bath.fresh, result.bath_fresh)
+      and seeps(here.bath.spent, there.bath.spent, result.bath_spent)
+      and seeps(here.film.fresh, there.film.fresh, result.film_fresh)
+      and seeps(here.film.spent, there.film.spent, result.film_spent)
+      and seeps(here.stop, there.stop, result.stop)
+  }
+
   Parcel {
     bath_fresh: transfer(here.bath.fresh, there.bath.fresh, speed, bath_mixing),
     bath_spent: transfer(here.bath.spent, there.bath.spent, speed, bath_mixing),
@@ -51,6 +61,11 @@ fn parcel(at: Int, here: Cell, there: Cell, speed: Speed) -> Parcel {
     film_spent: transfer(here.film.spent, there.film.spent, speed / film_lag, film_mixing),
     stop: transfer(here.stop, there.stop, speed, stop_mixing(at)),
   }
+}
+
+// A smaller difference than this may be rounded away.
+spec fn seeps(here: Int, there: Int, sent: Int) -> Bool {
+  (if here - there >= 50 { sent > 0 }) and if there - here >= 50 { sent < 0 }
 }
 
 // Cell number `at`, after it has traded with its four neighbors.
@@ -101,6 +116,13 @@ pub fn trade(before: Grid<Cell>, currents: Grid<Current>, edit after: Grid<Cell>
       and is_stopped_by_stop_bath(cells[at], cell)
   }
 
+  // Liquid only comes from next door.
+  claim every kind: Liquid {
+    every at, cell in after.cells.items() {
+      held(cell, kind) == 0 or is_near(cells, before.width, at, kind)
+    }
+  }
+
   after.cells.each((at, edit cell) => {
     cell = traded(before.cells.items(), currents.cells.items(), before.width, at)
   })
@@ -121,3 +143,18 @@ pub spec fn held(cell: Cell, kind: Liquid) -> Int {
 }
 
 pub spec fn total(cells: [Cell], kind: Liquid) -> Int { cells.sum(cell => held(cell, kind)) }
+
+// Whether cell number `at`, or one that shares an edge with it, holds any of a liquid.
+spec fn is_near(cells: [Cell], width: Size, at: Int, kind: Liquid) -> Bool {
+  require width > 0
+
+  holds(cells, at, kind)
+    or (at % width > 0 and holds(cells, at - 1, kind))
+    or (at % width < width - 1 and holds(cells, at + 1, kind))
+    or holds(cells, at - width, kind)
+    or holds(cells, at + width, kind)
+}
+
+spec fn holds(cells: [Cell], at: Int, kind: Liquid) -> Bool {
+  0 <= at < cells.size and held(cells[at], kind) > 0
+}
