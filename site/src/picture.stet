@@ -39,9 +39,9 @@ fn darkness_of(light: F32, around: Blend) -> F32 {
 // Cells are blended in whole numbers, since only a proof about those holds on every GPU.
 const parts = 128
 type Along = i32 where 0 <= it <= parts
+type Index = Int where -1 <= it <= 16384
 
 // A place that's `across` and `down` from the middle of cell (x, y), in parts of a cell.
-type Index = Int where -1 <= it <= 16384
 data Spot { x: Index, y: Index, across: Along, down: Along }
 
 fn spot_at(place: Vec2) -> Spot {

@@ -29,6 +29,12 @@ test "a key that's moved halfway through leaves two ghosts" {
   expect sheet.light_at(vec2(88, 100)) == 0.5 and sheet.light_at(vec2(188, 100)) == 0.5
 }
 
+test "paper that's exposed twice over has no more light than black needs" {
+  var sheet = Sheet(1)
+  for _ in 0..3 { sheet.expose([], 0.8) }
+  expect sheet.light_at(vec2(150, 150)) == 1
+}
+
 test "the cells under the paper get its light once, however often they're brought up to date" {
   var sheet = Sheet(1), tray = Tray(columns, rows)
   sheet.expose([lying(:door_key, vec2(100, 100))], 0.5)
