@@ -60,6 +60,20 @@ test "stop bath is poured until the last cell of the paper has been stopped" {
   expect world.stage is :finished and world.flood is none
 }
 
+// The page disables a button a frame late, so two keys that are pressed together both get through.
+test "developer that's asked for along with stop bath doesn't take its place" {
+  var world = flooded()
+  world.obey_all([:flood(:stop_bath), :flood(:developer)])
+  expect world.flood?.chemical == :stop_bath
+}
+
+test "stop bath that's asked for along with a new sheet doesn't spoil it" {
+  var world = flooded()
+  world.obey_all([:new_sheet, :flood(:stop_bath)])
+  world.step()
+  expect world.stage is :dry
+}
+
 test "a late count of the last sheet doesn't finish the next" {
   var world = flooded()
   world.obey_all([:new_sheet, :counted(0, all_stopped)])
