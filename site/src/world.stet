@@ -69,6 +69,12 @@ pub type World {
 }
   // No light falls on paper that has been wet.
   claim @stage is :dry or @enlarger.is_done()
+  // A flood of stop bath is only poured on a print that's developing, and it goes on for as long as
+  // that print does.
+  claim @flood?.chemical != :stop_bath or @stage is :wet
+  claim every pub method {
+    if old @flood?.chemical == :stop_bath and @stage is :wet { @flood?.chemical == :stop_bath }
+  }
   // The tray always holds exactly one unit of spent developer for each unit of dark silver.
   claim every method {
     if is_balanced((old self).cells()) { is_balanced(@cells()) }
@@ -125,6 +131,9 @@ pub fn World.obey(edit self, command: Command) {
   claim if command is not :new_sheet {
     (@stage is :finished) == old (@stage is :finished or @is_finished_by(command))
   }
+
+  // Stop bath is never refused to a print that's developing.
+  claim if command is :flood(:stop_bath) and old @stage is :wet { @flood?.chemical == :stop_bath }
 
   match command {
     :choose(tool) => @choose(tool)
