@@ -145,7 +145,7 @@ pub fn World.obey(edit self, command: Command) {
     :shuffle => @rearrange((edit things) => things.shuffle())
     :clear => @clear()
     :switch_enlarger => @switch_enlarger()
-    :flood(chemical) => @flood = Flood(chemical)
+    :flood(chemical) => @start_flood(chemical)
     :keep_rocking(is_on) => @keeps_rocking = is_on
     :show_dye(is_on) => @shows_dye = is_on
     :new_sheet => @start_new_sheet()
@@ -202,6 +202,12 @@ fn World.switch_enlarger(edit self) {
   } else {
     @enlarger.switch_on()
   }
+}
+
+// The page disables its buttons a frame late, so it may ask for a flood at the wrong time.
+fn World.start_flood(edit self, chemical: Chemical) {
+  if @flood?.chemical == :stop_bath or (chemical is :stop_bath and @stage is not :wet) { return }
+  @flood = Flood(chemical)
 }
 
 fn World.record_light(edit self) {
