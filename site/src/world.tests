@@ -74,6 +74,14 @@ test "stop bath that's asked for along with a new sheet doesn't spoil it" {
   expect world.stage is :dry
 }
 
+test "finishing a print puts the dye away, but it can be looked at afterward" {
+  var world = flooded()
+  world.obey_all([:show_dye(true), :counted(0, all_stopped)])
+  expect not world.shows_dye
+  world.obey_all([:show_dye(true), :counted(0, all_stopped)])
+  expect world.shows_dye
+}
+
 test "a late count of the last sheet doesn't finish the next" {
   var world = flooded()
   world.obey_all([:new_sheet, :counted(0, all_stopped)])
