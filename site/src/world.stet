@@ -132,6 +132,11 @@ pub fn World.obey(edit self, command: Command) {
     (@stage is :finished) == old (@stage is :finished or @is_finished_by(command))
   }
 
+  // Any other count only changes the figures, so it can't undo what the person has done.
+  claim if command is :counted(..) and not old @is_finished_by(command) {
+    identical(self, World { ..old self, tally: @tally })
+  }
+
   // Stop bath is never refused to a print that's developing.
   claim if command is :flood(:stop_bath) and old @stage is :wet { @flood?.chemical == :stop_bath }
 
