@@ -240,7 +240,7 @@ fn World.start_new_sheet(edit self) {
 fn World.note(edit self, sheet_number: Int, tally: Tally) {
   if sheet_number != @sheet_number or @stage is :dry { return }
   @tally = tally
-  if tally.percent_stopped() < 100 { return }
+  if @stage is :finished or tally.percent_stopped() < 100 { return }
   @stage = :finished
   @shows_dye = false
   if @flood?.chemical == :stop_bath { @flood = none }
