@@ -6,7 +6,7 @@ pub const full_steps = 2 * steps_per_second
 
 // It's slow to work out what light does to the paper. So light is saved up in `unrecorded`, until
 // something that's lying on the paper is about to move.
-pub type Enlarger { timer: Size = 0, unrecorded: Int = 0, total: Int = 0 }
+pub type Enlarger { timer: Size = 0, unrecorded: Int = 0, total: Size = 0 }
 
 pub fn Enlarger.new() -> Enlarger { Enlarger {} }
 
@@ -15,7 +15,13 @@ pub fn Enlarger.is_on(self) -> Bool { @timer > 0 }
 // It's off, and has no light saved up that could still reach the paper.
 pub spec fn Enlarger.is_done(self) -> Bool { @timer == 0 and @unrecorded == 0 }
 
-pub fn Enlarger.percent(self) -> Int { @total * 100 / full_steps }
+pub fn Enlarger.percent(self) -> Int {
+  // The page's advice takes 0% to mean no light at all, and 100% is a whole exposure.
+  claim (result == 0) == (@total == 0) and (result >= 100) == (@total >= full_steps)
+  claim (result * full_steps - @total * 100).abs() < full_steps
+
+  @total * 100 / full_steps
+}
 
 // It goes off by itself when the paper has had a whole exposure, or a whole number of them.
 pub fn Enlarger.switch_on(edit self) { @timer = full_steps - @total % full_steps }
