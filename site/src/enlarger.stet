@@ -20,7 +20,7 @@ pub fn Enlarger.percent(self) -> Int {
   claim (result == 0) == (@total == 0) and (result >= 100) == (@total >= full_steps)
   claim (result * full_steps - @total * 100).abs() < full_steps
 
-  @total * 100 / full_steps
+  if @total == 0 { 0 } else { max(@total * 100 / full_steps, 1) }
 }
 
 // It goes off by itself when the paper has had a whole exposure, or a whole number of them.
