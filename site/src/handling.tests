@@ -26,3 +26,30 @@ test "a tray that's tipped once and held there is mostly still" {
   world.use(:rock, 5 * steps_per_second, _ => vec2(270, 108))
   expect world.handling.summary() == "Still 3 s · Rocked 1 s"
 }
+
+// The middle of the paper, one side of it, and the bench beside the tray.
+const places: [Vec2; _] = [vec2(144, 108), vec2(230, 60), vec2(-60, 108)]
+
+test "a hand that keeps still leaves the print still, whatever it holds and wherever it is" {
+  set_time_limit(10m)
+  (tool, place) = (Tool.all[each(0..Tool.all.size)], places[each(0..places.size)])
+  if tool.needs_dry_paper { return }
+  var world = flooded()
+  world.use(tool, 2 * steps_per_second, _ => place)
+  expect world.treatment() is :still
+}
+
+test "a hand that goes to and fro rocks the tray or brushes the paper, without a break" {
+  set_time_limit(10m)
+  (tool, middle, expected) = each(
+    (Tool.rock, vec2(144, 108), Treatment.rocked),
+    (Tool.brush, vec2(144, 108), Treatment.brushed),
+    (Tool.brush, vec2(144, -40), Treatment.still),
+    (Tool.jug, vec2(144, 108), Treatment.still),
+  )
+  var world = flooded()
+  world.use(tool, 2 * steps_per_second, time => middle + vec2(sin(time * 2) * 60, 0))
+
+  // It may take a third of a second to get going.
+  expect world.handling.steps[Int(expected)] >= 100
+}
