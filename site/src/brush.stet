@@ -1,6 +1,6 @@
 // A wide, soft brush: how it follows the hand, what its bristles stir, and how it looks.
 import shading { Quad, Rgb, Rgba, Vec2, black, exp, mix, noise, rgb, sin, smoothstep, vec2 }
-import ./layout { box_distance, tray_center }
+import ./layout { box_distance, paper_size, tray_center }
 import ./lighting { Lighting, shadow_direction }
 
 const half_width: F32 = 17
@@ -36,6 +36,10 @@ pub fn Brush.follow(edit self, goal: Vec2, is_held: Bool, is_down: Bool) {
 fn Brush.turn_toward(edit self, motion: Vec2) {
   forward = if motion.dot(@heading) < 0 { motion * -1 } else { motion }
   @heading = (@heading + forward * 0.14).normalize_or_zero()
+}
+
+pub fn Brush.reaches_paper(self) -> Bool {
+  box_distance(@at - tray_center, paper_size, 0) < half_width
 }
 
 // x runs along the handle, and y across the bristles.

@@ -1,10 +1,26 @@
 // A record of how a print has been treated in the developer.
+import shading { Vec2 }
 import ./basin { steps_per_second }
+import ./brush { Brush }
 
 pub table Treatment | label: Str {
   still             | "Still"
   rocked            | "Rocked"
   brushed           | "Brushed"
+}
+
+// How far the tray has lately swung, and the brush has swept over the paper. Both fade with time.
+// A treatment goes by these, since a hand that's down but doesn't move stirs nothing.
+pub data Motion { swing: F32 = 0, sweep: F32 = 0 }
+
+pub fn Motion.follow(edit self, change_of_tilt: Vec2, brush: Brush) {
+  // The liquid sloshes for a second or two after the tray has been tipped.
+  @swing = @swing * 0.985 + change_of_tilt.length()
+  @sweep = @sweep * 0.9 + if brush.reaches_paper() { brush.velocity.length() } else { 0 }
+}
+
+pub fn Motion.treatment(self) -> Treatment {
+  if @sweep > 1 { :brushed } else if @swing > 0.2 { :rocked } else { :still }
 }
 
 // The steps that were spent on each treatment.

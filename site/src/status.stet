@@ -48,7 +48,7 @@ pub fn Status.advice(self) -> Str {
     :wet if @percent_exposed == 0 =>
       "No light reached this paper, so it will stay white. Try a new sheet."
     :wet if @treatment is :still and @seconds < 6 =>
-      "The developer is soaking in. Press a side of the tray to rock it, or leave it be."
+      "The developer is soaking in. Press each side in turn to rock the tray, or leave it be."
     :wet => lesson(@treatment)
   }
 }

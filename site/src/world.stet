@@ -8,7 +8,7 @@ import ./bubbles { Bubble }
 import ./cell { Cell, Chemical }
 import ./enlarger { Enlarger }
 import ./hand { Hand, Tool }
-import ./handling { Handling, Treatment }
+import ./handling { Handling, Motion, Treatment }
 import ./jug { Jug }
 import ./layout { columns, rows }
 import ./picture { keeps_what_is_stopped }
@@ -61,6 +61,7 @@ pub type World {
   pub readonly brush: Brush = Brush {},
   pub readonly jug: Jug = Jug {},
   pub readonly flood: Flood? = none,
+  motion: Motion = Motion {},
   pub readonly handling: Handling,
   pub readonly tally: Tally = Tally {},
   pub readonly sheet_number: Int = 0,
@@ -265,7 +266,9 @@ pub fn World.step(edit self) {
   @steps += 1
   @enlarger.step()
   @brush.follow(@hand.at, @hand.tool is :brush, @hand.is_down)
-  @tilt = @tilt.mix(@wanted_tilt(), 0.12)
+  tilt = @tilt.mix(@wanted_tilt(), 0.12)
+  @motion.follow(tilt - @tilt, @brush)
+  @tilt = tilt
   pouring = @next_pouring()
   @jug.follow(pouring)
   if pouring is some(now) { @pour(now) }
@@ -319,10 +322,7 @@ fn World.pour(edit self, pouring: Pouring) {
 // An F32 would lose its fractions after hours, so this starts again every hour.
 pub fn World.seconds(self) -> F32 { F32(@steps % (3600 * steps_per_second)) / steps_per_second }
 
-pub fn World.treatment(self) -> Treatment {
-  if @hand.is_using(:brush) { return :brushed }
-  if @keeps_rocking or @hand.is_using(:rock) or @tilt.length() > 0.01 { :rocked } else { :still }
-}
+pub fn World.treatment(self) -> Treatment { @motion.treatment() }
 
 fn World.wanted_tilt(self) -> Vec2 {
   if @stage is :dry { return Vec2.zero() }
