@@ -307,3 +307,18 @@ test "a dropper freezes a patch, and the darkroom starts again if the GPU is los
   expect figure(tab, "Fresh developer") == "0" and not is_neutral(color(tab, 166.0, 124.0))
   expect is_paper(color(tab, 200.0, 105.0)) and not is_paper(color(tab, 160.0, 166.0))
 }
+
+// How much of the drying line's height shows, once the side panel has been scrolled to its end.
+fn room_for_prints(width: Int, height: Int) -> F64 {
+  tab = open_blank_tab()
+  tab.resize(width, height)
+  tab.visit("/")
+  tab.scroll_by(css("aside"), 0.0, 2000.0)
+  (panel, prints) = (tab.bounding_box(css("aside")), tab.bounding_box(css(".prints")))
+  min(prints.y + prints.height, min(panel.y + panel.height, F64(height))) - max(prints.y, panel.y)
+}
+
+test "a phone has room for the prints" {
+  set_time_limit(5m)
+  expect room_for_prints(390, 700) > 50.0
+}
