@@ -308,17 +308,33 @@ test "a dropper freezes a patch, and the darkroom starts again if the GPU is los
   expect is_paper(color(tab, 200.0, 105.0)) and not is_paper(color(tab, 160.0, 166.0))
 }
 
-// How much of the drying line's height shows, once the side panel has been scrolled to its end.
-fn room_for_prints(width: Int, height: Int) -> F64 {
-  tab = open_blank_tab()
-  tab.resize(width, height)
-  tab.visit("/")
-  tab.scroll_by(css("aside"), 0.0, 2000.0)
-  (panel, prints) = (tab.bounding_box(css("aside")), tab.bounding_box(css(".prints")))
-  min(prints.y + prints.height, min(panel.y + panel.height, F64(height))) - max(prints.y, panel.y)
+// Whether all of one element is within another.
+fn is_within(tab: BrowserTab, inner: Str, outer: Str) -> Bool {
+  (a, b) = (tab.bounding_box(css(inner)), tab.bounding_box(css(outer)))
+  a.x > b.x - 1.0
+    and a.y > b.y - 1.0
+    and a.x + a.width < b.x + b.width + 1.0
+    and a.y + a.height < b.y + b.height + 1.0
 }
 
-test "a phone has room for the prints" {
+test "the tray, the tools and the drying line can be reached in a window of any size" {
   set_time_limit(5m)
-  expect room_for_prints(390, 700) > 50.0
+  tab = open_blank_tab()
+  tab.visit("/")
+  for width in [390, 320, 600, 768, 1000, 1920] {
+    for height in [700, 340, 480, 568, 620, 844, 1080] {
+      tab.resize(width, height)
+      tab.scroll_by(css("aside"), 0.0, 2000.0)
+      for part in [
+        "#stage",
+        "main > footer .group:first-child",
+        "main > footer .group:last-child",
+        "aside",
+      ] {
+        expect is_within(tab, part, "main")
+      }
+
+      expect is_within(tab, ".prints p", ".prints") and is_within(tab, ".prints p", "aside")
+    }
+  }
 }
