@@ -92,10 +92,10 @@ dialog.enlargement { width: min(94vw, 105vh); max-width: none; padding: 1rem; }
   .group .control span { display: none; }
 }
 
-/* On a phone, the side panel goes under the tray. */
-@media (max-aspect-ratio: 1) {
+/* On a phone, or in any narrow window, the side panel goes under the tray. */
+@media (max-aspect-ratio: 1), (max-width: 560px) {
   main {
-    grid-template: "header" 4rem "stage" min(78vw, 52vh) "footer" auto "aside" minmax(0, 1fr) / minmax(0, 1fr);
+    grid-template: "header" 4rem "stage" min(78vw, 52vh, 100vh - 15rem) "footer" auto "aside" minmax(0, 1fr) / minmax(0, 1fr);
     padding: 0.4rem 0.6rem;
   }
 
@@ -107,8 +107,8 @@ dialog.enlargement { width: min(94vw, 105vh); max-width: none; padding: 1rem; }
   .prints { grid-template-columns: repeat(3, 1fr); }
 }
 
-/* A short window scrolls the whole side panel. */
-@media (max-height: 560px) {
+/* A phone or a short window scrolls the whole side panel, or the prints would get no room. */
+@media (max-aspect-ratio: 1), (max-height: 560px) {
   aside { overflow-y: auto; }
   .prints { flex: none; }
 }
