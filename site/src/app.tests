@@ -338,3 +338,16 @@ test "the tray, the tools and the drying line can be reached in a window of any 
     }
   }
 }
+
+test "a key that's held down acts once" {
+  set_time_limit(10m)
+  tab = open_darkroom()
+  tab.key_down("e")
+  for _ in 0..3 {
+    wait(40ms)
+    tab.key_repeat("e")
+  }
+
+  wait(40ms)
+  expect advice(tab).starts_with("The enlarger is on.")
+}
