@@ -71,6 +71,9 @@ fn use(control: Control) { darkroom.send(control.command(darkroom.status)) }
 var listener = shortcuts.Listener()
 
 pub fn press_key(event: KeyEvent) {
+  // A key that's held down uses its control only once.
+  claim if event.repeat { use never called }
+
   usable = Control.all
     .filter(control => control.is_enabled(darkroom.status))
     .map(control => shortcuts.Command { id: control, label: control.label, keys: control.keys })
