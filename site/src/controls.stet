@@ -77,7 +77,7 @@ pub fn press_key(event: KeyEvent) {
   usable = Control.all
     .filter(control => control.is_enabled(darkroom.status))
     .map(control => shortcuts.Command { id: control, label: control.label, keys: control.keys })
-  if @listener.press(event, usable) is some(control) { use(control) }
+  if @listener.press(event, usable) is some(control) and not event.repeat { use(control) }
 }
 
 // The step that someone who's new to this would want next.
