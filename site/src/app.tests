@@ -271,6 +271,20 @@ test "the demonstration starts by itself, and a press takes over where a passing
   expect not tab.is_checked(css("[role=switch]")) and advice(tab).starts_with("Rocking sweeps")
 }
 
+test "the demonstration starts from the top, however quickly it's switched off and on" {
+  set_time_limit(10m)
+  tab = open_demonstration()
+  wait(3s)
+
+  // On a slow machine, both clicks can come between two frames.
+  tab.set_frame_rate(2)
+  wait(600ms)
+  tab.double_click(css("[role=switch]"))
+  tab.set_frame_rate(60)
+  wait(3s)
+  expect advice(tab).starts_with("The enlarger is on.")
+}
+
 test "a second finger doesn't drag the first one's pen" {
   set_time_limit(10m)
   tab = open_darkroom()
