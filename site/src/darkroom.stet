@@ -18,7 +18,8 @@ const step_milliseconds = 1000.0 / F64(steps_per_second)
 
 pub var has_gpu: Bool? = none
 pub var status = Status {}
-pub var is_demonstrating = true
+var tutor: Tutor? = Tutor()
+pub live is_demonstrating = @tutor is not none
 var screen: HTMLCanvasElement? = none
 var finger: Int? = none
 var inbox: List<Command> = []
@@ -35,7 +36,7 @@ pub fn send(command: Command) {
 }
 
 pub fn switch_demonstration() {
-  @is_demonstrating = not @is_demonstrating
+  @tutor = if @is_demonstrating { none } else { Tutor() }
   @inbox.push(:release)
 
   // The person may have left the paper bare, so the tutor lays out things of its own.
@@ -81,7 +82,10 @@ task find_gpu {
 task play {
   run while @has_gpu == true and @screen is some(canvas)
 
-  var world = World(Random.below(1_000_000)), tutor: Tutor? = none
+  var world = World(Random.below(1_000_000))
+
+  // A lesson that was under way can't go on in a new world.
+  if @is_demonstrating { @tutor = Tutor() }
   var last_frame = await Window.next_frame(), unspent = step_milliseconds / 4.0
   loop {
     now = await Window.next_frame()
@@ -90,9 +94,8 @@ task play {
     unspent = min(unspent + now - last_frame, 4.25 * step_milliseconds)
     last_frame = now
     for command in replace(edit @inbox, []) { pass_on(edit world, command) }
-    if not @is_demonstrating { tutor = none } else if tutor is none { tutor = Tutor() }
     while unspent >= step_milliseconds {
-      if edit tutor is some(active) and active.step(world.stage) is some(command) {
+      if edit @tutor is some(tutor) and tutor.step(world.stage) is some(command) {
         world.obey(command)
       }
 
