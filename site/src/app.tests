@@ -285,6 +285,27 @@ test "the demonstration starts from the top, however quickly it's switched off a
   expect advice(tab).starts_with("The enlarger is on.")
 }
 
+test "the demonstration asks before it clears away the person's work" {
+  set_time_limit(10m)
+  tab = open_darkroom()
+  tab.click("Clear")
+  tab.click("Draw")
+  drag(tab, [(26.0, 80.0), (26.0, 140.0)])
+  tab.pointer_up()
+  tab.click(css("[role=switch]"))
+  look(tab)
+  expect shade(tab, 26.0, 110.0) < 50
+
+  tab.click("Keep my work")
+  look(tab)
+  expect shade(tab, 26.0, 110.0) < 50 and not tab.is_checked(css("[role=switch]"))
+
+  tab.click(css("[role=switch]"))
+  tab.click("Clear and start")
+  look(tab)
+  expect is_paper(color(tab, 26.0, 110.0)) and tab.is_checked(css("[role=switch]"))
+}
+
 test "a second finger doesn't drag the first one's pen" {
   set_time_limit(10m)
   tab = open_darkroom()
