@@ -1,10 +1,16 @@
 // The page: a canvas that fills the window, with the controls laid over it.
 import browser
+import widgets/dialog
 import widgets/tooltips
 import ./controls { Steps, Toolbar }
 import ./darkroom
 import ./ledger { Ledger }
 import ./prints { DryingLine }
+
+// The demonstration never clears away the person's work unless they've agreed.
+claim before darkroom.start_demonstration() {
+  dialog.confirm returned true or darkroom.holds_own_work returned false
+}
 
 view Page() {
   <main class="dark" on.keydown={controls.press_key(event)}>

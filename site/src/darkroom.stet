@@ -21,6 +21,7 @@ pub var status = Status {}
 var tutor: Tutor? = Tutor()
 pub live is_demonstrating = @tutor is not none
 var screen: HTMLCanvasElement? = none
+var has_been_used = false
 var finger: Int? = none
 var inbox: List<Command> = []
 
@@ -31,16 +32,31 @@ pub fn draw_on(canvas: HTMLCanvasElement) { @screen = canvas }
 pub fn send(command: Command) {
   if @has_gpu != true { return }
   if @is_demonstrating and command is :move(_) | :release { return }
-  if @is_demonstrating and command is not :show_dye(_) { switch_demonstration() }
+  if command is not :move(_) | :release | :show_dye(_) {
+    if @is_demonstrating { end_demonstration() }
+    @has_been_used = true
+  }
+
   @inbox.push(command)
 }
 
-pub fn switch_demonstration() {
-  @tutor = if @is_demonstrating { none } else { Tutor() }
-  @inbox.push(:release)
+// Whether the person has done anything in the darkroom since the tutor last had it.
+pub fn holds_own_work() -> Bool { @has_been_used }
 
-  // The person may have left the paper bare, so the tutor lays out things of its own.
-  if @is_demonstrating { @inbox.extend([:new_sheet, :clear, :shuffle]) }
+pub fn switch_demonstration() {
+  if @is_demonstrating { end_demonstration() } else { start_demonstration() }
+}
+
+// The person may have left the paper bare, so the tutor lays out things of its own.
+pub fn start_demonstration() {
+  @tutor = Tutor()
+  @has_been_used = false
+  @inbox.extend([:release, :new_sheet, :clear, :shuffle])
+}
+
+fn end_demonstration() {
+  @tutor = none
+  @inbox.push(:release)
 }
 
 // The world has only one hand, so other fingers are ignored while one is down.
