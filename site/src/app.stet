@@ -41,6 +41,7 @@ view Page() {
     <div id="stage"></div>
     <Toolbar/>
     <tooltips.Tooltips/>
+    <dialog.ConfirmDialog/>
   </main>
 }
 

@@ -4,6 +4,7 @@ import gpu
 import graphics
 import page
 import shading { Camera2d, Vec2, vec2 }
+import widgets/dialog
 import ./basin { steps_per_second }
 import ./drawing
 import ./layout { Area }
@@ -43,8 +44,24 @@ pub fn send(command: Command) {
 // Whether the person has done anything in the darkroom since the tutor last had it.
 pub fn holds_own_work() -> Bool { @has_been_used }
 
-pub fn switch_demonstration() {
-  if @is_demonstrating { end_demonstration() } else { start_demonstration() }
+pub action switch_demonstration() {
+  skip if running
+
+  if @is_demonstrating {
+    end_demonstration()
+  } else if not holds_own_work() or await agrees_to_clear() {
+    start_demonstration()
+  }
+}
+
+fn agrees_to_clear() -> Bool {
+  await dialog.confirm(
+    "Start the demonstration?",
+    detail: "It clears away your things, your drawing and the sheet that's in the tray.",
+    accept: "Clear and start",
+    decline: "Keep my work",
+    is_destructive: true,
+  )
 }
 
 // The person may have left the paper bare, so the tutor lays out things of its own.
