@@ -8,6 +8,7 @@ import widgets/dialog
 import ./basin { steps_per_second }
 import ./drawing
 import ./layout { Area }
+import ./line { Maker }
 import ./picture
 import ./prints
 import ./status { Status }
@@ -121,12 +122,14 @@ task play {
   if @is_demonstrating { @tutor = Tutor() }
   var last_frame = await Window.next_frame(), unspent = step_milliseconds / 4.0
   loop {
+    // A print that's finished in this frame belongs to whoever had the darkroom in the last.
+    maker: Maker = if @is_demonstrating { :tutor } else { :person }
     now = await Window.next_frame()
 
     // Steps are all the same length. A hidden tab gets no frames, so the gap is limited.
     unspent = min(unspent + now - last_frame, 4.25 * step_milliseconds)
     last_frame = now
-    for command in replace(edit @inbox, []) { pass_on(edit world, command) }
+    for command in replace(edit @inbox, []) { pass_on(edit world, command, maker) }
     while unspent >= step_milliseconds {
       if edit @tutor is some(tutor) and tutor.step(world.stage) is some(command) {
         world.obey(command)
@@ -150,11 +153,11 @@ task play {
   }
 }
 
-fn pass_on(edit world: World, command: Command) {
+fn pass_on(edit world: World, command: Command, maker: Maker) {
   was_wet = world.stage is :wet
   world.obey(command)
   if was_wet and world.stage is :finished {
-    prints.hang(picture.print(world.sheet, world.basin.tray.grid), world.handling.summary())
+    prints.hang(picture.print(world.sheet, world.basin.tray.grid), maker, world.handling.summary())
   }
 }
 

@@ -4,18 +4,16 @@ import gpu
 import icons { Icon }
 import extra/zoomable { Zoomable }
 import widgets/dialog { Dialog }
+import ./line { Line, Maker }
 import ./picture { print_height, print_width }
 
-const most_prints = 12
-
 // The picture is kept off the GPU, so it outlasts the loss of one.
-data Print { key number: Int, caption: Text, picture: OffscreenCanvas }
+type Print = line.Print<OffscreenCanvas>
 
-// The newest comes first.
-var prints: List<Print> = []
+var drying = Line<OffscreenCanvas>()
 var enlarged: Print? = none
 
-pub action hang(pixels: gpu.Buffer<u32>, caption: Text) {
+pub action hang(pixels: gpu.Buffer<u32>, maker: Maker, treatment: Text) {
   queue if running
 
   var bytes = List<u8>()
@@ -23,8 +21,7 @@ pub action hang(pixels: gpu.Buffer<u32>, caption: Text) {
   picture = OffscreenCanvas(print_width, print_height)
   pen = picture.get_context("2d") else return
   pen.put_image_data(ImageData(Uint8ClampedArray(bytes), print_width), 0, 0)
-  @prints.insert(0, Print { number: (@prints.first()?.number else 0) + 1, caption, picture })
-  @prints.truncate(most_prints)
+  @drying.hang(maker, if maker is :tutor { "Tutor: {treatment}" } else { treatment }, picture)
 }
 
 action save(print: Print) {
@@ -42,8 +39,8 @@ fn paint(canvas: HTMLCanvasElement, print: Print) {
 
 pub view DryingLine() {
   <section class="prints" aria-label="Finished prints">
-    if @prints.is_empty() { <p>"Finished prints hang here to dry, side by side."</p> }
-    for print in @prints {
+    if @drying.prints.is_empty() { <p>"Finished prints hang here to dry, side by side."</p> }
+    for print in @drying.prints {
       <button
         class="plain print"
         aria-label="Print {print.number}: {print.caption}"

@@ -1,0 +1,16 @@
+// Which prints stay on the drying line.
+
+const most_prints = 12
+
+pub type Maker = person | tutor
+pub data Print<Picture> { key number: Int, maker: Maker, caption: Text, picture: Picture }
+
+// The newest comes first.
+pub type Line<Picture> { pub readonly prints: List<Print<Picture>> }
+
+pub fn Line.new<Picture>() -> Line<Picture> { Line { prints: [] } }
+
+pub fn Line.hang<Picture>(edit self, maker: Maker, caption: Str, take picture: Picture) {
+  @prints.insert(0, Print { number: (@prints.first()?.number else 0) + 1, maker, caption, picture })
+  @prints.truncate(most_prints)
+}

@@ -1,0 +1,16 @@
+// Each print's picture is just its place in the order.
+fn hung(makers: [Maker]) -> Line<Int> {
+  var line = Line<Int>()
+  for k, maker in makers { line.hang(maker, "", k) }
+  line
+}
+
+test "prints are numbered in turn, and the newest comes first" {
+  line = hung([:tutor, :person, :person])
+  expect line.prints.map(print => (print.number, print.picture)) == [(3, 2), (2, 1), (1, 0)]
+}
+
+test "a demonstration that's left running keeps only its last twelve prints" {
+  line = hung(List.filled(100, Maker.tutor))
+  expect line.prints.map(print => print.number) == List.filled_by(12, k => 100 - k)
+}
