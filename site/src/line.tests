@@ -14,3 +14,12 @@ test "a demonstration that's left running keeps only its last twelve prints" {
   line = hung(List.filled(100, Maker.tutor))
   expect line.prints.map(print => print.number) == List.filled_by(12, k => 100 - k)
 }
+
+test "the person's print outlasts a demonstration that's left running" {
+  line = hung([Maker.person][..] + List.filled(12, Maker.tutor))
+  expect line.prints.any(print => print.maker is :person)
+}
+
+test "the person's thirteenth print doesn't push their first off the line" {
+  expect hung(List.filled(13, Maker.person)).prints.size == 13
+}
