@@ -7,10 +7,20 @@ pub data Print<Picture> { key number: Int, maker: Maker, caption: Text, picture:
 
 // The newest comes first.
 pub type Line<Picture> { pub readonly prints: List<Print<Picture>> }
+  // Nothing takes down a print that the person made.
+  claim every method {
+    every print in old @prints {
+      print.maker is :tutor or @prints.any(kept => identical(kept, print))
+    }
+  }
 
 pub fn Line.new<Picture>() -> Line<Picture> { Line { prints: [] } }
 
 pub fn Line.hang<Picture>(edit self, maker: Maker, caption: Str, take picture: Picture) {
+  claim @prints.first() is some(newest)
+    and newest.maker == maker
+    and identical(newest.picture, picture)
+
   @prints.insert(0, Print { number: (@prints.first()?.number else 0) + 1, maker, caption, picture })
   @prints.truncate(most_prints)
 }
