@@ -1,6 +1,7 @@
 // Which prints stay on the drying line.
 
-const most_prints = 12
+// The demonstration never ends, and each picture takes 4 MB.
+const most_from_tutor = 12
 
 pub type Maker = person | tutor
 pub data Print<Picture> { key number: Int, maker: Maker, caption: Text, picture: Picture }
@@ -22,5 +23,8 @@ pub fn Line.hang<Picture>(edit self, maker: Maker, caption: Str, take picture: P
     and identical(newest.picture, picture)
 
   @prints.insert(0, Print { number: (@prints.first()?.number else 0) + 1, maker, caption, picture })
-  @prints.truncate(most_prints)
+  if @prints.count(print => print.maker is :tutor) > most_from_tutor {
+    oldest = @prints.find_last_where(print => print.maker is :tutor) else panic("some were counted")
+    _ = @prints.remove(oldest)
+  }
 }
