@@ -343,6 +343,19 @@ test "a dropper freezes a patch, and the darkroom starts again if the GPU is los
   expect is_paper(color(tab, 200.0, 105.0)) and not is_paper(color(tab, 160.0, 166.0))
 }
 
+test "a drawing outlasts the loss of the GPU" {
+  set_time_limit(20m)
+  tab = open_darkroom()
+  tab.click("Draw")
+  drag(tab, [(200.0, 90.0), (200.0, 120.0)])
+  tab.pointer_up()
+  wait(1s)
+  tab.lose_gpu(missing_for: 1s)
+  wait(3s)
+  look(tab)
+  expect shade(tab, 200.0, 105.0) < 50
+}
+
 // Whether all of one element is within another.
 fn is_within(tab: BrowserTab, inner: Str, outer: Str) -> Bool {
   (a, b) = (tab.bounding_box(css(inner)), tab.bounding_box(css(outer)))
