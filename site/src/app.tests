@@ -343,17 +343,29 @@ test "a dropper freezes a patch, and the darkroom starts again if the GPU is los
   expect is_paper(color(tab, 200.0, 105.0)) and not is_paper(color(tab, 160.0, 166.0))
 }
 
-test "a drawing outlasts the loss of the GPU" {
+// The shades of places all over the paper.
+fn overview(tab: BrowserTab) -> List<Int> {
+  List.filled_by(70, k => shade(tab, F64(40 + k % 10 * 23), F64(39 + k / 10 * 23)))
+}
+
+test "all that lies on the paper outlasts the loss of the GPU, time after time" {
   set_time_limit(20m)
   tab = open_darkroom()
-  tab.click("Draw")
-  drag(tab, [(200.0, 90.0), (200.0, 120.0)])
-  tab.pointer_up()
-  wait(1s)
-  tab.lose_gpu(missing_for: 1s)
-  wait(3s)
-  look(tab)
-  expect shade(tab, 200.0, 105.0) < 50
+  for labels in [["Shuffle", "Leaf", "Draw"], ["Clear", "Key", "Draw"], ["Key", "Leaf", "Move"]] {
+    for label in labels { tab.click(label) }
+    drag(tab, line((40.0, if labels[0] == "Clear" { 62.0 } else { 108.0 }), (155.0, 108.0), 2))
+    tab.pointer_up()
+    wait(1s)
+    look(tab)
+    before = overview(tab)
+    expect before.any(seen => seen < 50)
+
+    tab.lose_gpu(missing_for: 1s)
+    wait(3s)
+    look(tab)
+    expect overview(tab) == before
+    expect tab.has_text(css("body"), "The browser reset its graphics")
+  }
 }
 
 // Whether all of one element is within another.
