@@ -83,6 +83,9 @@ h1 { margin: 0.6rem 0 0; font-size: 1.6rem; font-weight: 500; line-height: 1.1; 
   .print canvas { animation: none; }
 }
 
+/* A notice stays until it's dismissed, so it keeps clear of the tools. */
+.toasts { width: min(15rem, 90vw); }
+
 dialog.enlargement { width: min(94vw, 105vh); max-width: none; padding: 1rem; }
 .enlargement canvas { display: block; width: 100%; height: auto; }
 .enlargement footer { display: flex; align-items: center; gap: 0.5rem; margin: 0.75rem 0 0; }

@@ -1,6 +1,7 @@
 // The page: a canvas that fills the window, with the controls laid over it.
 import browser
 import widgets/dialog
+import widgets/toasts
 import widgets/tooltips
 import ./controls { Steps, Toolbar }
 import ./darkroom
@@ -42,6 +43,7 @@ view Page() {
     <Toolbar/>
     <tooltips.Tooltips/>
     <dialog.ConfirmDialog/>
+    <toasts.ToastList/>
   </main>
 }
 

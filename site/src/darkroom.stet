@@ -5,6 +5,8 @@ import graphics
 import page
 import shading { Camera2d, Vec2, vec2 }
 import widgets/dialog
+import widgets/toasts
+import ./backup
 import ./basin { steps_per_second }
 import ./drawing
 import ./layout { Area }
@@ -116,10 +118,7 @@ task find_gpu {
 task play {
   run while @has_gpu == true and @screen is some(canvas)
 
-  var world = World(Random.below(1_000_000))
-
-  // A lesson that was under way can't go on in a new world.
-  if @is_demonstrating { @tutor = Tutor() }
+  var world = recover() else World(Random.below(1_000_000))
   var last_frame = await Window.next_frame(), unspent = step_milliseconds / 4.0
   loop {
     // A print that's finished in this frame belongs to whoever had the darkroom in the last.
@@ -143,6 +142,7 @@ task play {
       report(world.sheet_number, tally.count_rows(world.basin.tray.grid))
     }
 
+    backup.keep(world)
     @status = Status.of_world(world)
     graphics.resize_to_display(canvas)
     drawing.draw(
@@ -151,6 +151,22 @@ task play {
       camera_of(vec2(F32(canvas.client_width), F32(canvas.client_height))),
     )
   }
+}
+
+// The sheet goes with a lost GPU, and so does any lesson that was under way.
+fn recover() -> World? {
+  world = try backup.restore()
+  if @is_demonstrating {
+    @tutor = Tutor()
+  } else {
+    toasts.show(
+      "The browser reset its graphics, so this is a new sheet. Your things, drawing and prints were kept.",
+      kind: :warning,
+      duration: 0s,
+    )
+  }
+
+  world
 }
 
 fn pass_on(edit world: World, command: Command, maker: Maker) {

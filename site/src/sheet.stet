@@ -15,7 +15,12 @@ const pen_radius: F32 = 2.2
 pub type Detail = Int where 1 <= it <= 8
 
 // `light` reaches 1.0 where a speck could turn fully black. `ink` is 1.0 where it's covered.
-pub type Sheet { light: Grid<F32>, ink: Grid<F32>, detail: Detail }
+pub type Sheet {
+  light: Grid<F32>,
+  pub readonly ink: Grid<F32>,
+  pub readonly ink_changes: Int = 0,
+  detail: Detail,
+}
 
 pub fn Sheet.new(detail: Detail) -> Sheet {
   blank = Grid.filled(layout.paper_columns * detail, layout.paper_rows * detail, F32(0))
@@ -30,11 +35,18 @@ pub fn Sheet.replace_paper(edit self) {
 }
 
 pub fn Sheet.wipe_ink(edit self) {
+  @ink_changes += 1
   @ink.update((_, _, edit ink) => { ink = 0 })
+}
+
+// Puts back a copy of another sheet's ink.
+pub fn Sheet.restore_ink(edit self, specks: [F32]) {
+  @ink.cells = gpu.Buffer.of(specks)
 }
 
 pub fn Sheet.draw_line(edit self, from: Vec2, to: Vec2) {
   detail = F32(@detail)
+  @ink_changes += 1
   @ink.update((x, y, edit ink) => {
     distance = layout.line_distance(place_of_speck(x, y, detail), from, to)
     ink = max(ink, smoothstep(pen_radius + 0.25, pen_radius - 0.25, distance))

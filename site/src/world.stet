@@ -118,6 +118,17 @@ pub fn World.new(seed: Int) -> World {
   }
 }
 
+// A fresh sheet under another world's things and ink. `ink` is empty if there never was any.
+pub fn World.restored(take arrangement: Arrangement, ink: [F32]) -> World {
+  claim is_blank(result.cells()) and is_balanced(result.cells())
+
+  var world = World(0)
+  arrangement.put_down()
+  world.arrangement = arrangement
+  if not ink.is_empty() { world.sheet.restore_ink(ink) }
+  world
+}
+
 // ## Commands
 
 pub fn World.obey(edit self, command: Command) {
