@@ -5,6 +5,7 @@ import widgets/toasts
 import widgets/tooltips
 import ./controls { Steps, Toolbar }
 import ./darkroom
+import ./device
 import ./ledger { Ledger }
 import ./prints { DryingLine }
 
@@ -26,7 +27,7 @@ view Page() {
       on.pointercancel={darkroom.release(event)}
     ></canvas>
     <header>
-      if darkroom.has_gpu == false {
+      if device.has_gpu == false {
         <p role="alert">"This page needs a browser that has WebGPU."</p>
       } else {
         <p role="status">{darkroom.status.advice()}</p>

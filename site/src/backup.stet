@@ -1,6 +1,7 @@
 // A copy of what lies on the paper, kept off the GPU, since a browser may take that away.
 import gpu
 import ./arrangement { Arrangement }
+import ./device
 import ./world { World }
 
 var arrangement: Arrangement? = none
@@ -20,7 +21,7 @@ pub fn keep(world: World) {
 action read_ink(specks: gpu.Buffer<F32>, changes: Int) {
   skip if running
 
-  @ink = await specks.read()
+  @ink = await device.read_back(specks) else return
   @ink_changes = changes
   await sleep(500ms)
 }

@@ -8,6 +8,7 @@ import widgets/dialog
 import widgets/toasts
 import ./backup
 import ./basin { steps_per_second }
+import ./device
 import ./drawing
 import ./layout { Area }
 import ./line { Maker }
@@ -20,7 +21,6 @@ import ./world { Command, World }
 
 const step_milliseconds = 1000.0 / F64(steps_per_second)
 
-pub var has_gpu: Bool? = none
 pub var status = Status {}
 var tutor: Tutor? = Tutor()
 pub live is_demonstrating = @tutor is not none
@@ -34,7 +34,7 @@ pub fn draw_on(canvas: HTMLCanvasElement) { @screen = canvas }
 // Passes on what the person does, which the world obeys on its next frame. Anything more than
 // looking ends the demonstration.
 pub fn send(command: Command) {
-  if @has_gpu != true { return }
+  if device.has_gpu != true { return }
   if @is_demonstrating and command is :move(_) | :release { return }
   if command is not :move(_) | :release | :show_dye(_) {
     if @is_demonstrating { end_demonstration() }
@@ -102,21 +102,8 @@ fn place_of(event: PointerEvent) -> Vec2 {
   camera.top_left + vec2(F32(event.x), F32(event.y)) * (camera.size.x / F32(max(event.width, 1.0)))
 }
 
-// A browser may take its GPU away, as after a long sleep, and then have none for a while.
-task find_gpu {
-  loop {
-    @has_gpu = await gpu.start()
-    if @has_gpu == true {
-      await gpu.lost()
-      @has_gpu = none
-    }
-
-    await sleep(2s)
-  }
-}
-
 task play {
-  run while @has_gpu == true and @screen is some(canvas)
+  run while device.has_gpu == true and @screen is some(canvas)
 
   var world = recover() else World(Random.below(1_000_000))
   var last_frame = await Window.next_frame(), unspent = step_milliseconds / 4.0
@@ -181,7 +168,7 @@ fn pass_on(edit world: World, command: Command, maker: Maker) {
 action report(sheet_number: Int, rows: gpu.Buffer<RowTally>) {
   skip if running
 
-  counted = await rows.read()
+  counted = await device.read_back(rows) else return
   @inbox.push(:counted(sheet_number, tally.add_up(counted)))
   await sleep(200ms)
 }

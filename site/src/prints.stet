@@ -4,6 +4,7 @@ import gpu
 import icons { Icon }
 import extra/zoomable { Zoomable }
 import widgets/dialog { Dialog }
+import ./device
 import ./line { Line, Maker }
 import ./picture { print_height, print_width }
 
@@ -16,8 +17,9 @@ var enlarged: Print? = none
 pub action hang(pixels: gpu.Buffer<u32>, maker: Maker, treatment: Text) {
   queue if running
 
+  colors = await device.read_back(pixels) else return
   var bytes = List<u8>()
-  for pixel in await pixels.read() { bytes.put_le32(pixel) }
+  for pixel in colors { bytes.put_le32(pixel) }
   picture = OffscreenCanvas(print_width, print_height)
   pen = picture.get_context("2d") else return
   pen.put_image_data(ImageData(Uint8ClampedArray(bytes), print_width), 0, 0)

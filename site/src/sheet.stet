@@ -40,9 +40,7 @@ pub fn Sheet.wipe_ink(edit self) {
 }
 
 // Puts back a copy of another sheet's ink.
-pub fn Sheet.restore_ink(edit self, specks: [F32]) {
-  @ink.cells = gpu.Buffer.of(specks)
-}
+pub fn Sheet.restore_ink(edit self, specks: [F32]) { @ink.cells = gpu.Buffer.of(specks) }
 
 pub fn Sheet.draw_line(edit self, from: Vec2, to: Vec2) {
   detail = F32(@detail)
