@@ -411,3 +411,32 @@ test "a key that's held down acts once" {
   wait(40ms)
   expect advice(tab).starts_with("The enlarger is on.")
 }
+
+// The tray comes after the switch, and the keyboard's hand starts in its middle.
+fn tab_to_the_tray(tab: BrowserTab) {
+  tab.focus(css("[role=switch]"))
+  tab.press("tab")
+}
+
+// Holds Space down, and moves four cells at each press of an arrow.
+fn stroke(tab: BrowserTab, arrow: Str, presses: Int) {
+  tab.key_down("space")
+  for _ in 0..presses {
+    tab.press(arrow)
+    wait(30ms)
+  }
+
+  tab.key_up("space")
+}
+
+test "a shape can be drawn with the keyboard alone" {
+  set_time_limit(10m)
+  tab = open_darkroom()
+  tab.press("c")
+  tab.press("2")
+  tab_to_the_tray(tab)
+  stroke(tab, "right", 5)
+  for _ in 0..5 { tab.press("down") }
+  look(tab)
+  expect shade(tab, 154.0, 108.0) < 50 and is_paper(color(tab, 164.0, 117.0))
+}
