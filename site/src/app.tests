@@ -1,4 +1,5 @@
 import test_tabs { BrowserTab, TestColor, css, becomes_true, open_blank_tab, wait }
+import ./hand { Tool }
 
 with test_tabs
 
@@ -439,4 +440,36 @@ test "a shape can be drawn with the keyboard alone" {
   for _ in 0..5 { tab.press("down") }
   look(tab)
   expect shade(tab, 154.0, 108.0) < 50 and is_paper(color(tab, 164.0, 117.0))
+}
+
+test "every tool can be used with the keyboard alone" {
+  set_time_limit(20m)
+  tab = open_darkroom()
+  tab_to_the_tray(tab)
+  for k, tool in Tool.all {
+    tab.press("n")
+    wait(40ms)
+    if tool is :rock | :dropper {
+      for key in ["e", "d"] { tab.press(key) }
+      wait(40ms)
+    }
+
+    tab.press("{k + 1}")
+    wait(40ms)
+    expect figure(tab, "Stopped") == "0%"
+
+    // The strokes go right from the middle and back again in turn, between x = 144 and x = 204.
+    stroke(tab, if k % 2 == 0 { "right" } else { "left" }, 15)
+    wait(250ms)
+    look(tab)
+    match tool {
+      // The fern lay across the middle.
+      :arrange =>
+        expect is_paper(color(tab, 138.0, 108.0)) and not is_paper(color(tab, 200.0, 105.0))
+      :pen => expect shade(tab, 150.0, 108.0) < 50
+      :rock => expect advice(tab).starts_with("Rocking sweeps")
+      :brush | :jug => expect units(tab, "Fresh developer") > 0
+      :dropper => expect figure(tab, "Stopped") != "0%"
+    }
+  }
 }
