@@ -15,7 +15,10 @@ html, body { height: 100%; overflow: hidden; background: #0d0504; }
 
 /* The canvas fills the window, and the tray is drawn wherever the stage is. */
 #bench { position: fixed; inset: 0; width: 100%; height: 100%; touch-action: none; }
-#stage { grid-area: stage; pointer-events: none; }
+#stage { grid-area: stage; position: relative; pointer-events: none; }
+#stage:not(:focus) > * { display: none; }
+#stage svg { position: absolute; inset: 0; width: 100%; height: 100%; fill: none; stroke: white; filter: drop-shadow(0 0 1px black) drop-shadow(0 0 1px black); }
+#stage p { position: absolute; inset: auto 0 0; width: fit-content; margin: 0 auto; padding: 0.1rem 0.6rem; border-radius: 0.4rem; font-size: 0.82rem; background: var(--panel); }
 
 main {
   position: fixed;

@@ -4,8 +4,9 @@ import widgets/dialog
 import widgets/toasts
 import widgets/tooltips
 import ./controls { Steps, Toolbar }
-import ./darkroom
+import ./darkroom { place_of }
 import ./device
+import ./keyboard { Stage }
 import ./ledger { Ledger }
 import ./prints { DryingLine }
 
@@ -21,10 +22,10 @@ view Page() {
       role="img"
       aria-label="A sheet of photographic paper in a developing tray, under an amber safelight."
       on.mount={darkroom.draw_on(element)}
-      on.pointerdown={darkroom.press(event)}
-      on.pointermove={darkroom.move(event)}
-      on.pointerup={darkroom.release(event)}
-      on.pointercancel={darkroom.release(event)}
+      on.pointerdown={if event.button == 0 { darkroom.press(:pointer(event.id), place_of(event)) }}
+      on.pointermove={darkroom.move(:pointer(event.id), place_of(event))}
+      on.pointerup={darkroom.release(:pointer(event.id))}
+      on.pointercancel={darkroom.release(:pointer(event.id))}
     ></canvas>
     <header>
       if device.has_gpu == false {
@@ -40,7 +41,7 @@ view Page() {
       <Ledger/>
       <DryingLine/>
     </aside>
-    <div id="stage"></div>
+    <Stage/>
     <Toolbar/>
     <tooltips.Tooltips/>
     <dialog.ConfirmDialog/>

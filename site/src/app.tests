@@ -449,8 +449,12 @@ test "every tool can be used with the keyboard alone" {
   for k, tool in Tool.all {
     tab.press("n")
     wait(40ms)
+
+    // These two need wet paper. A flood won't do, since nothing else is poured while it lasts.
     if tool is :rock | :dropper {
-      for key in ["e", "d"] { tab.press(key) }
+      for key in ["e", "5"] { tab.press(key) }
+      stroke(tab, "up", 1)
+      tab.press("down")
       wait(40ms)
     }
 
@@ -472,4 +476,18 @@ test "every tool can be used with the keyboard alone" {
       :dropper => expect figure(tab, "Stopped") != "0%"
     }
   }
+}
+
+test "the keyboard's hand comes up when the tray loses the focus" {
+  set_time_limit(10m)
+  tab = open_darkroom()
+  tab.press("5")
+  tab_to_the_tray(tab)
+  tab.key_down("space")
+  wait(50ms)
+  tab.press("tab")
+  wait(300ms)
+  poured = units(tab, "Fresh developer")
+  wait(300ms)
+  expect units(tab, "Fresh developer") == poured > 0
 }

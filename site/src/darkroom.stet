@@ -26,7 +26,7 @@ var tutor: Tutor? = Tutor()
 pub live is_demonstrating = @tutor is not none
 var screen: HTMLCanvasElement? = none
 var has_been_used = false
-var finger: Int? = none
+var held_by: Holder? = none
 var inbox: List<Command> = []
 
 pub fn draw_on(canvas: HTMLCanvasElement) { @screen = canvas }
@@ -79,25 +79,27 @@ fn end_demonstration() {
   @inbox.push(:release)
 }
 
-// The world has only one hand, so other fingers are ignored while one is down.
-pub fn press(event: PointerEvent) {
-  if event.button != 0 or (@finger is not none and @finger != event.id) { return }
-  @finger = event.id
-  send(:press(place_of(event)))
+// The world has only one hand, so other holders are ignored while one has it down.
+pub type Holder = pointer(id: Int) | keyboard
+
+pub fn press(holder: Holder, place: Vec2) {
+  if @held_by is not none and @held_by != holder { return }
+  @held_by = holder
+  send(:press(place))
 }
 
-pub fn move(event: PointerEvent) {
-  if @finger is none or @finger == event.id { send(:move(place_of(event))) }
+pub fn move(holder: Holder, place: Vec2) {
+  if @held_by is none or @held_by == holder { send(:move(place)) }
 }
 
-pub fn release(event: PointerEvent) {
-  if @finger != event.id { return }
-  @finger = none
+pub fn release(holder: Holder) {
+  if @held_by != holder { return }
+  @held_by = none
   send(:release)
 }
 
 // The place that a pointer on the canvas is over, in cells.
-fn place_of(event: PointerEvent) -> Vec2 {
+pub fn place_of(event: PointerEvent) -> Vec2 {
   camera = camera_of(vec2(F32(event.width), F32(event.height)))
   camera.top_left + vec2(F32(event.x), F32(event.y)) * (camera.size.x / F32(max(event.width, 1.0)))
 }

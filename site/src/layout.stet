@@ -23,6 +23,9 @@ pub fn center_of_cell(x: Int, y: Int) -> Vec2 { vec2(F32(x), F32(y)) + 0.5 }
 // The tray's sloping wall and its lip reach this far beyond its floor.
 pub const rim_width: F32 = 14
 
+// The page's stage has room for this many cells, around the tray's center.
+pub const stage_size: Vec2 = tray_size + rim_width * 2 + 6
+
 // The signed distance to a box with rounded corners, which is negative inside it.
 pub fn box_distance(from_center: Vec2, size: Vec2, rounding: F32) -> F32 {
   beyond = from_center.abs() - size / 2 + rounding
@@ -45,7 +48,7 @@ pub data Area { corner: Vec2, size: Vec2 }
 
 // The camera for a canvas of this size, such that the tray just fits in `stage`.
 pub fn camera_for(canvas_size: Vec2, stage: Area) -> Camera2d {
-  needed = (tray_size + rim_width * 2 + 6) / stage.size.max(vec2(1, 1))
+  needed = stage_size / stage.size.max(vec2(1, 1))
   cells_per_pixel = max(needed.x, needed.y)
   Camera2d {
     top_left: tray_center - (stage.corner + stage.size / 2) * cells_per_pixel,
