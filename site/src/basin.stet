@@ -6,7 +6,7 @@ import ./cell { Cell, Silver }
 import ./currents { Currents }
 import ./trade { total }
 import ./tray {
-  Stream, Tray, all_follow, developer_in, is_balanced, is_blank, none_idle,
+  Stream, Tray, all_follow, developer_in, gets_light, gets_stream, is_balanced, is_blank, none_idle,
   none_stopped_without_stop_bath, same_exposure,
 }
 
@@ -38,9 +38,14 @@ pub fn Basin.new(width: Extent, height: Extent) -> Basin {
   Basin { tray: Tray(width, height), currents: Currents(width, height) }
 }
 
-pub fn Basin.expose(edit self, light: Grid<Silver>) { @tray.expose(light) }
+pub fn Basin.expose(edit self, light: Grid<Silver>) {
+  claim gets_light(old @tray.grid, @tray.grid, light)
+
+  @tray.expose(light)
+}
 
 pub fn Basin.pour(edit self, stream: Stream) {
+  claim gets_stream(old @tray.grid, @tray.grid, stream)
   claim match stream.chemical {
     :developer => total(@cells(), :stop) == total((old self).cells(), :stop)
     :stop_bath => developer_in(@cells()) == developer_in((old self).cells())

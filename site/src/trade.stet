@@ -29,6 +29,9 @@ const film_lag = 16
 fn transfer(here: Amount, there: Amount, speed: Speed, mixing: Speed) -> i32 {
   claim -there <= 4 * result <= here
   claim here - capacity <= 4 * result <= capacity - there
+  claim if mixing >= bath_mixing and (speed == 0 or here == 0 or there == 0) {
+    seeps(here, there, result)
+  }
 
   carried = (if speed > 0 { here } else { there }) * speed
   wanted = (carried + (here - there) * mixing) / whole
@@ -116,12 +119,7 @@ pub fn trade(before: Grid<Cell>, currents: Grid<Current>, edit after: Grid<Cell>
       and is_stopped_by_stop_bath(cells[at], cell)
   }
 
-  // Liquid only comes from next door.
-  claim every kind: Liquid {
-    every at, cell in after.cells.items() {
-      held(cell, kind) == 0 or is_near(cells, before.width, at, kind)
-    }
-  }
+  claim spreads_next_door(cells, after.cells.items(), before.width)
 
   after.cells.each((at, edit cell) => {
     cell = traded(before.cells.items(), currents.cells.items(), before.width, at)
@@ -144,17 +142,32 @@ pub spec fn held(cell: Cell, kind: Liquid) -> Int {
 
 pub spec fn total(cells: [Cell], kind: Liquid) -> Int { cells.sum(cell => held(cell, kind)) }
 
-// Whether cell number `at`, or one that shares an edge with it, holds any of a liquid.
-spec fn is_near(cells: [Cell], width: Size, at: Int, kind: Liquid) -> Bool {
+// Liquid only comes from next door, and no current can keep it out of a cell that has none.
+pub spec fn spreads_next_door(before: [Cell], after: [Cell], width: Size) -> Bool {
   require width > 0
 
-  holds(cells, at, kind)
-    or (at % width > 0 and holds(cells, at - 1, kind))
-    or (at % width < width - 1 and holds(cells, at + 1, kind))
-    or holds(cells, at - width, kind)
-    or holds(cells, at + width, kind)
+  after.size == before.size and every kind: Liquid {
+    every at, cell in after {
+      held(before[at], kind) > 0
+        or if held(cell, kind) > 0 {
+          is_beside(before, width, at, kind, 1)
+        } else {
+          not is_beside(before, width, at, kind, 100)
+        }
+    }
+  }
 }
 
-spec fn holds(cells: [Cell], at: Int, kind: Liquid) -> Bool {
-  0 <= at < cells.size and held(cells[at], kind) > 0
+// Whether a cell that shares an edge with number `at` holds at least this much of a liquid.
+spec fn is_beside(cells: [Cell], width: Size, at: Int, kind: Liquid, amount: Int) -> Bool {
+  require width > 0
+
+  (at % width > 0 and holds(cells, at - 1, kind, amount))
+    or (at % width < width - 1 and holds(cells, at + 1, kind, amount))
+    or holds(cells, at - width, kind, amount)
+    or holds(cells, at + width, kind, amount)
+}
+
+spec fn holds(cells: [Cell], at: Int, kind: Liquid, amount: Int) -> Bool {
+  0 <= at < cells.size and held(cells[at], kind) >= amount
 }

@@ -5,7 +5,7 @@ import ./cell {
   Amount, Cell, Chemical, Share, Silver, can_darken, follows, full_exposure, is_poured,
   is_stopped_by_stop_bath,
 }
-import ./trade { Current, Liquid, held, total, trade }
+import ./trade { Current, Liquid, held, spreads_next_door, total, trade }
 
 // Each round of trades works out the new cells from the old, so the two grids take turns.
 pub type Tray { pub readonly grid: Grid<Cell>, spare: Grid<Cell> }
@@ -86,12 +86,16 @@ pub fn Tray.new(width: Extent, height: Extent) -> Tray {
   Tray { grid: dry, spare: dry }
 }
 
-pub fn Tray.expose(edit self, light: Grid<Silver>) {
-  // Each cell gets just the light that falls on it.
-  claim every at, cell in @grid.cells.items() {
-    dose = light.at(at % @grid.width, at / @grid.width)
-    cell.exposure == min((old self).grid.cells.items()[at].exposure + dose, full_exposure)
+// Each cell gets just the light that falls on it.
+pub spec fn gets_light(before: Grid<Cell>, after: Grid<Cell>, light: Grid<Silver>) -> Bool {
+  after.cells.size == before.cells.size and every at, cell in after.cells.items() {
+    dose = light.at(at % after.width, at / after.width)
+    cell.exposure == min(before.cells.items()[at].exposure + dose, full_exposure)
   }
+}
+
+pub fn Tray.expose(edit self, light: Grid<Silver>) {
+  claim gets_light(old @grid, @grid, light)
 
   @grid.update((x, y, edit cell) => cell.expose(light.at(x, y)))
   proof cell_by_cell((old self).grid.cells.items(), @grid.cells.items(), :spent, -1)
@@ -112,12 +116,16 @@ fn Stream.amount_at(self, x: Place, y: Place) -> Amount {
   if distance >= reach { 0 } else { @amount * (reach - distance) / reach }
 }
 
-pub fn Tray.pour(edit self, stream: Stream) {
-  // Each cell gets just what lands on it.
-  claim every at, cell in @grid.cells.items() {
-    amount = stream.amount_at(i32(at % @grid.width), i32(at / @grid.width))
-    is_poured((old self).grid.cells.items()[at], cell, stream.chemical, amount)
+// Each cell gets just what lands on it.
+pub spec fn gets_stream(before: Grid<Cell>, after: Grid<Cell>, stream: Stream) -> Bool {
+  after.cells.size == before.cells.size and every at, cell in after.cells.items() {
+    amount = stream.amount_at(i32(at % after.width), i32(at / after.width))
+    is_poured(before.cells.items()[at], cell, stream.chemical, amount)
   }
+}
+
+pub fn Tray.pour(edit self, stream: Stream) {
+  claim gets_stream(old @grid, @grid, stream)
 
   // Neither jug changes how much there is of the other's liquid.
   claim match stream.chemical {
@@ -131,6 +139,7 @@ pub fn Tray.pour(edit self, stream: Stream) {
 
 pub fn Tray.flow(edit self, currents: Grid<Current>) {
   require currents.cells.size == @grid.cells.size
+  claim spreads_next_door((old self).grid.cells.items(), @grid.cells.items(), @grid.width)
 
   trade(@grid, currents, edit @spare)
   swap(edit @grid, edit @spare)

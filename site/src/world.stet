@@ -68,6 +68,10 @@ pub type World {
   pub readonly fades: Fades = Fades {},
   pub readonly steps: Size = 0,
 }
+  // Paper only counts as dry while nothing has gone into the tray.
+  claim every method {
+    if @sheet_number == old @sheet_number and @stage is :dry { identical(@basin, old @basin) }
+  }
   // No light falls on paper that has been wet.
   claim @stage is :dry or @enlarger.is_done()
   // A flood of stop bath is only poured on a print that's developing, and it goes on for as long as
