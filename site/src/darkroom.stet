@@ -1,4 +1,4 @@
-// The page's state. It finds a GPU, and then steps the world and draws it on each frame.
+// The page's state. While there's a GPU, it steps the world and draws it on each frame.
 import browser
 import gpu
 import graphics

@@ -1,4 +1,4 @@
-// The browser's GPU, which it may take away at any time.
+// Finding the browser's GPU, and reading from it.
 import gpu
 
 pub var has_gpu: Bool? = none
