@@ -86,11 +86,12 @@ pub fn Tray.new(width: Extent, height: Extent) -> Tray {
   Tray { grid: dry, spare: dry }
 }
 
-// Each cell gets just the light that falls on it.
+// Each cell gets just the light that falls on it, and none is stopped by it.
 pub spec fn gets_light(before: Grid<Cell>, after: Grid<Cell>, light: Grid<Silver>) -> Bool {
   after.cells.size == before.cells.size and every at, cell in after.cells.items() {
     dose = light.at(at % after.width, at / after.width)
     cell.exposure == min(before.cells.items()[at].exposure + dose, full_exposure)
+      and cell.is_stopped == before.cells.items()[at].is_stopped
   }
 }
 
