@@ -1,46 +1,12 @@
 import test_tabs { BrowserTab, TestColor, css, becomes_true, open_blank_tab, wait }
 import ./hand { Tool }
+import ./helpers {
+  advice, color, drag, expose, figure, in_window, is_paper, look, open_darkroom, open_demonstration,
+  overview, shade, units,
+}
 
 with test_tabs
 
-// The tests' GPU is drawn in software, so they only draw when they're about to look.
-fn open_demonstration() -> BrowserTab {
-  tab = open_blank_tab()
-  tab.add_gpu()
-  tab.resize(1000, 680)
-  tab.visit("/")
-  tab.set_gpu_drawing(false)
-  tab
-}
-
-fn open_darkroom() -> BrowserTab {
-  tab = open_demonstration()
-  tab.click(css("[role=switch]"))
-  tab
-}
-
-fn look(tab: BrowserTab) {
-  tab.set_gpu_drawing(true)
-  wait(40ms)
-  tab.set_gpu_drawing(false)
-}
-
-// Where a cell is in the window. The stage holds 322 cells by 250, around the cell at (144, 108).
-fn in_window(tab: BrowserTab, x: F64, y: F64) -> (F64, F64) {
-  stage = tab.bounding_box(css("#stage"))
-  scale = min(stage.width / 322.0, stage.height / 250.0)
-  (
-    stage.x + stage.width / 2.0 + (x - 144.0) * scale,
-    stage.y + stage.height / 2.0 + (y - 108.0) * scale,
-  )
-}
-
-fn color(tab: BrowserTab, x: F64, y: F64) -> TestColor {
-  (left, top) = in_window(tab, x, y)
-  tab.color_at(css("#bench"), left, top)
-}
-
-fn is_paper(seen: TestColor) -> Bool { seen.r > 180 and seen.g > 110 and seen.b < seen.g }
 fn is_neutral(seen: TestColor) -> Bool { seen.b * 5 > seen.r * 4 }
 fn is_tray(seen: TestColor) -> Bool { seen.r > 80 and seen.g < 60 }
 
@@ -59,16 +25,6 @@ test "a browser without WebGPU is told so" {
   expect tab.is_visible("This page needs a browser that has WebGPU.")
 }
 
-// Draws the pointer through these cells with its button down, and leaves the button down.
-fn drag(tab: BrowserTab, path: [(F64, F64)]) {
-  for k, (x, y) in path {
-    (left, top) = in_window(tab, x, y)
-    tab.point_at(css("#bench"), left, top)
-    if k == 0 { tab.pointer_down() }
-    wait(50ms)
-  }
-}
-
 test "leaves and keys lie on the paper, and can be moved or cleared away" {
   set_time_limit(10m)
   tab = open_darkroom()
@@ -85,20 +41,6 @@ test "leaves and keys lie on the paper, and can be moved or cleared away" {
   tab.click("Clear")
   look(tab)
   expect is_paper(color(tab, 67.0, 64.0)) and is_paper(color(tab, 200.0, 105.0))
-}
-
-// The green channel shows how dark the picture is, under any of the lamps.
-fn shade(tab: BrowserTab, x: F64, y: F64) -> Int { color(tab, x, y).g }
-
-fn advice(tab: BrowserTab) -> Text { tab.texts(css("header p")).join("") }
-
-fn figure(tab: BrowserTab, label: Str) -> Text {
-  row = tab.texts(css(".ledger dt")).find(label) else panic("the ledger has no {label}")
-  tab.texts(css(".ledger dd"))[row]
-}
-
-fn units(tab: BrowserTab, label: Str) -> Int {
-  figure(tab, label).replace(",", "").to_int() else panic("{label} isn't a number")
 }
 
 // The shade of a cell in the one print that's hanging up. The paper's corner is at (24, 20).
@@ -169,11 +111,6 @@ test "a still tray draws a halo around a key, and stop bath keeps it" {
   tab.click("Save")
   expect becomes_true(5s, () => tab.downloads().size == 1)
   expect tab.downloads()[0].name == "photogram-1.png"
-}
-
-fn expose(tab: BrowserTab) {
-  tab.press("e")
-  wait(2100ms)
 }
 
 test "rocking makes the picture evenly black, around a shape that was drawn" {
@@ -342,11 +279,6 @@ test "a dropper freezes a patch, and the darkroom starts again if the GPU is los
   look(tab)
   expect figure(tab, "Fresh developer") == "0" and not is_neutral(color(tab, 166.0, 124.0))
   expect is_paper(color(tab, 200.0, 105.0)) and not is_paper(color(tab, 160.0, 166.0))
-}
-
-// The shades of places all over the paper.
-fn overview(tab: BrowserTab) -> List<Int> {
-  List.filled_by(70, k => shade(tab, F64(40 + k % 10 * 23), F64(39 + k / 10 * 23)))
 }
 
 test "all that lies on the paper outlasts the loss of the GPU, time after time" {

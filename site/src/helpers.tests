@@ -1,0 +1,75 @@
+// What the page tests share.
+import test_tabs { BrowserTab, TestColor, css, open_blank_tab, wait }
+
+// The tests' GPU is drawn in software, so they only draw when they're about to look.
+pub fn open_demonstration() -> BrowserTab {
+  tab = open_blank_tab()
+  tab.add_gpu()
+  tab.resize(1000, 680)
+  tab.visit("/")
+  tab.set_gpu_drawing(false)
+  tab
+}
+
+pub fn open_darkroom() -> BrowserTab {
+  tab = open_demonstration()
+  tab.click(css("[role=switch]"))
+  tab
+}
+
+pub fn look(tab: BrowserTab) {
+  tab.set_gpu_drawing(true)
+  wait(40ms)
+  tab.set_gpu_drawing(false)
+}
+
+// Where a cell is in the window. The stage holds 322 cells by 250, around the cell at (144, 108).
+pub fn in_window(tab: BrowserTab, x: F64, y: F64) -> (F64, F64) {
+  stage = tab.bounding_box(css("#stage"))
+  scale = min(stage.width / 322.0, stage.height / 250.0)
+  (
+    stage.x + stage.width / 2.0 + (x - 144.0) * scale,
+    stage.y + stage.height / 2.0 + (y - 108.0) * scale,
+  )
+}
+
+pub fn color(tab: BrowserTab, x: F64, y: F64) -> TestColor {
+  (left, top) = in_window(tab, x, y)
+  tab.color_at(css("#bench"), left, top)
+}
+
+pub fn is_paper(seen: TestColor) -> Bool { seen.r > 180 and seen.g > 110 and seen.b < seen.g }
+
+// Draws the pointer through these cells with its button down, and leaves the button down.
+pub fn drag(tab: BrowserTab, path: [(F64, F64)]) {
+  for k, (x, y) in path {
+    (left, top) = in_window(tab, x, y)
+    tab.point_at(css("#bench"), left, top)
+    if k == 0 { tab.pointer_down() }
+    wait(50ms)
+  }
+}
+
+// The green channel shows how dark the picture is, under any of the lamps.
+pub fn shade(tab: BrowserTab, x: F64, y: F64) -> Int { color(tab, x, y).g }
+
+pub fn advice(tab: BrowserTab) -> Text { tab.texts(css("header p")).join("") }
+
+pub fn figure(tab: BrowserTab, label: Str) -> Text {
+  row = tab.texts(css(".ledger dt")).find(label) else panic("the ledger has no {label}")
+  tab.texts(css(".ledger dd"))[row]
+}
+
+pub fn units(tab: BrowserTab, label: Str) -> Int {
+  figure(tab, label).replace(",", "").to_int() else panic("{label} isn't a number")
+}
+
+pub fn expose(tab: BrowserTab) {
+  tab.press("e")
+  wait(2100ms)
+}
+
+// The shades of places all over the paper.
+pub fn overview(tab: BrowserTab) -> List<Int> {
+  List.filled_by(70, k => shade(tab, F64(40 + k % 10 * 23), F64(39 + k / 10 * 23)))
+}
