@@ -15,6 +15,13 @@ claim before darkroom.start_demonstration() {
   dialog.confirm returned true or darkroom.holds_own_work returned false
 }
 
+// Nor does any other command get leave to throw it away, unless the work is the tutor's.
+claim before darkroom.insist_on(_) {
+  dialog.confirm returned true
+    or darkroom.holds_own_work returned false
+    or darkroom.takes_over returned true
+}
+
 view Page() {
   <main class="dark" on.keydown={controls.press_key(event)}>
     <canvas

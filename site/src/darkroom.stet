@@ -27,7 +27,11 @@ pub live is_demonstrating = @tutor is not none
 var screen: HTMLCanvasElement? = none
 var has_been_used = false
 var held_by: Holder? = none
-var inbox: List<Command> = []
+
+// A command that's waiting for the next frame, and whether it may throw away the person's work.
+data Order { command: Command, may_discard: Bool = false }
+
+var inbox: List<Order> = []
 
 pub fn draw_on(canvas: HTMLCanvasElement) { @screen = canvas }
 
@@ -36,13 +40,21 @@ pub fn draw_on(canvas: HTMLCanvasElement) { @screen = canvas }
 pub fn send(command: Command) {
   if device.has_gpu != true { return }
   if @is_demonstrating and command is :move(_) | :release { return }
-  if command is not :move(_) | :release | :show_dye(_) {
-    if @is_demonstrating { end_demonstration() }
-    @has_been_used = true
-  }
-
-  @inbox.push(command)
+  is_only_looking = command is :move(_) | :release | :show_dye(_)
+  if not is_only_looking and takes_over() { insist_on(command) } else { request(command) }
 }
+
+// Makes the darkroom the person's. Returns whether it was the tutor's, who needn't be asked.
+pub fn takes_over() -> Bool {
+  @has_been_used = true
+  if not @is_demonstrating { return false }
+  end_demonstration()
+  true
+}
+
+fn request(command: Command) { @inbox.push(Order { command }) }
+
+pub fn insist_on(command: Command) { @inbox.push(Order { command, may_discard: true }) }
 
 // Whether the person has done anything in the darkroom since the tutor last had it.
 pub fn holds_own_work() -> Bool { @has_been_used }
@@ -71,12 +83,12 @@ fn agrees_to_clear() -> Bool {
 pub fn start_demonstration() {
   @tutor = Tutor()
   @has_been_used = false
-  @inbox.extend([:release, :new_sheet, :clear, :shuffle])
+  for command in [Command.release, :new_sheet, :clear, :shuffle] { insist_on(command) }
 }
 
 fn end_demonstration() {
   @tutor = none
-  @inbox.push(:release)
+  request(:release)
 }
 
 // The world has only one hand, so other holders are ignored while one has it down.
@@ -117,7 +129,7 @@ task play {
     // Steps are all the same length. A hidden tab gets no frames, so the gap is limited.
     unspent = min(unspent + now - last_frame, 4.25 * step_milliseconds)
     last_frame = now
-    for command in replace(edit @inbox, []) { pass_on(edit world, command, maker) }
+    for order in replace(edit @inbox, []) { pass_on(edit world, order, maker) }
     while unspent >= step_milliseconds {
       if edit @tutor is some(tutor) and tutor.step(world.stage) is some(command) {
         world.obey(command)
@@ -158,9 +170,14 @@ fn recover() -> World? {
   world
 }
 
-fn pass_on(edit world: World, command: Command, maker: Maker) {
+fn pass_on(edit world: World, order: Order, maker: Maker) {
+  // Without leave, no command takes away a wet sheet that has had light.
+  claim if not order.may_discard and old (world.stage is :wet and world.enlarger.percent() > 0) {
+    world.sheet_number == old world.sheet_number and identical(world.basin, old world.basin)
+  }
+
   was_wet = world.stage is :wet
-  world.obey(command)
+  world.obey(order.command)
   if was_wet and world.stage is :finished {
     prints.hang(picture.print(world.sheet, world.basin.tray.grid), maker, world.handling.summary())
   }
@@ -171,7 +188,7 @@ action report(sheet_number: Int, rows: gpu.Buffer<RowTally>) {
   skip if running
 
   counted = await device.read_back(rows) else return
-  @inbox.push(:counted(sheet_number, tally.add_up(counted)))
+  request(:counted(sheet_number, tally.add_up(counted)))
   await sleep(200ms)
 }
 
