@@ -17,7 +17,7 @@ import ./prints
 import ./status { Status }
 import ./tally { RowTally }
 import ./tutor { Tutor }
-import ./world { Command, World }
+import ./world { Command, Loss, World }
 
 const step_milliseconds = 1000.0 / F64(steps_per_second)
 
@@ -176,10 +176,34 @@ fn pass_on(edit world: World, order: Order, maker: Maker) {
     world.sheet_number == old world.sheet_number and identical(world.basin, old world.basin)
   }
 
+  // The world is asked, since the status is a frame behind it.
+  if not order.may_discard and world.loss_by(order.command) is some(loss) {
+    ask_before(order.command, loss)
+    return
+  }
+
   was_wet = world.stage is :wet
   world.obey(order.command)
   if was_wet and world.stage is :finished {
     prints.hang(picture.print(world.sheet, world.basin.tray.grid), maker, world.handling.summary())
+  }
+}
+
+action ask_before(command: Command, loss: Loss) {
+  skip if running
+
+  if await agrees_to(loss) { insist_on(command) }
+}
+
+fn agrees_to(loss: Loss) -> Bool {
+  match loss {
+    :print => await dialog.confirm(
+      "Start a new sheet?",
+      detail: "The print in the tray will be lost, unless stop bath has finished it by then.",
+      accept: "Start a new sheet",
+      decline: "Keep this sheet",
+      is_destructive: true,
+    )
   }
 }
 

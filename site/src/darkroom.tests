@@ -1,5 +1,5 @@
-import test_tabs { BrowserTab, css, wait }
-import ./helpers { expose, figure, open_darkroom }
+import test_tabs { BrowserTab, becomes_true, css, wait }
+import ./helpers { advice, drag, expose, figure, open_darkroom, open_demonstration, units }
 
 with test_tabs
 
@@ -30,4 +30,58 @@ test "New sheet asks about a print that's nearly stopped, and it hangs meanwhile
   expect is_asking(tab) and tab.texts(css(".print")) == ["Still 8 s"]
   tab.click("Start a new sheet")
   expect is_dry(tab) and tab.texts(css(".print")) == ["Still 8 s"]
+}
+
+test "New sheet only takes a developing print with a yes, and takes an unexposed one at once" {
+  set_time_limit(20m)
+  tab = open_darkroom()
+  expose(tab)
+  tab.click("Develop")
+  wait(2s)
+  tab.press("n")
+  expect is_asking(tab)
+  tab.press("s")
+  tab.click("Keep this sheet")
+  darkened = units(tab, "Darkened silver")
+  wait(500ms)
+  expect units(tab, "Darkened silver") > darkened > 0 and figure(tab, "Stopped") == "0%"
+
+  tab.press("n")
+  tab.click("Start a new sheet")
+  expect is_dry(tab) and tab.count(css(".print")) == 0
+
+  tab.click("Develop")
+  wait(1s)
+  expect not is_dry(tab)
+  tab.press("n")
+  expect not is_asking(tab) and is_dry(tab)
+
+  // Nor does it ask about paper that has had light but is still dry.
+  expose(tab)
+  tab.press("n")
+  expect not is_asking(tab) and is_dry(tab)
+}
+
+test "New sheet doesn't ask during the demonstration" {
+  set_time_limit(10m)
+  tab = open_demonstration()
+  expect becomes_true(6s, () => advice(tab).starts_with("The developer is soaking in."))
+  tab.press("n")
+  expect not is_asking(tab) and is_dry(tab)
+}
+
+test "a jug that's let go while a question is open stops pouring" {
+  set_time_limit(10m)
+  tab = open_darkroom()
+  for key in ["e", "5"] { tab.press(key) }
+  wait(50ms)
+  drag(tab, [(70.0, 150.0)])
+  tab.press("n")
+  expect is_asking(tab)
+  tab.pointer_up()
+  tab.click("Keep this sheet")
+  wait(300ms)
+  poured = units(tab, "Fresh developer") + units(tab, "Spent developer")
+  wait(300ms)
+  expect units(tab, "Fresh developer") + units(tab, "Spent developer") == poured > 0
 }

@@ -174,6 +174,16 @@ pub fn World.obey(edit self, command: Command) {
   }
 }
 
+// Work that a command would throw away.
+pub type Loss = print
+
+pub fn World.loss_by(self, command: Command) -> Loss? {
+  match command {
+    :new_sheet if @stage is :wet and @enlarger.percent() > 0 => :print
+    else => none
+  }
+}
+
 spec fn World.is_finished_by(self, command: Command) -> Bool {
   :counted(sheet_number, tally) = command else return false
   @stage is :wet and sheet_number == @sheet_number and tally.percent_stopped() >= 100
