@@ -176,10 +176,15 @@ fn pass_on(edit world: World, order: Order, maker: Maker) {
     world.sheet_number == old world.sheet_number and identical(world.basin, old world.basin)
   }
 
-  // The world is asked, since the status is a frame behind it.
-  if not order.may_discard and world.loss_by(order.command) is some(loss) {
-    ask_before(order.command, loss)
-    return
+  if not order.may_discard {
+    // A question's dialog keeps keys from the page, but some may have come before it was drawn.
+    if ask_before.running and order.command is not :move(_) | :release | :counted(..) { return }
+
+    // This goes by the world, since the status is a frame behind it.
+    if world.loss_by(order.command) is some(loss) {
+      ask_before(order.command, loss)
+      return
+    }
   }
 
   was_wet = world.stage is :wet

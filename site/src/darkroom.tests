@@ -85,3 +85,27 @@ test "a jug that's let go while a question is open stops pouring" {
   wait(300ms)
   expect units(tab, "Fresh developer") + units(tab, "Spent developer") == poured > 0
 }
+
+test "the shortcuts do nothing while a question is open, wherever the focus is" {
+  set_time_limit(10m)
+  tab = open_darkroom()
+  tab.press("l")
+  wait(40ms)
+
+  // This leaves a toast, which can be reached from a dialog.
+  tab.lose_gpu(missing_for: 1s)
+  wait(3s)
+  tab.click(css("[role=switch]"))
+  tab.press("e")
+  tab.press_in("Dismiss", "e")
+  tab.click("Dismiss")
+  tab.press("e")
+  for _ in 0..4 {
+    for key in ["tab", "e"] { tab.press(key) }
+  }
+
+  tab.click("Keep my work")
+  expect is_dry(tab)
+  tab.press("e")
+  expect not is_dry(tab)
+}

@@ -1,0 +1,103 @@
+"""What the scripts here share: the page, served and opened in a Chromium that goes by the real clock.
+
+Run them one at a time from the project's top, with Chromium on the PATH.
+"""
+import contextlib
+import json
+import os
+import subprocess
+import tempfile
+import time
+
+ADDRESS = "http://127.0.0.1:8080"
+
+# Nothing is drawn, since the GPU is in software. A script that sets `dooms` loses the GPU in the
+# middle of the next read whose size in bytes it returns true for.
+BEFORE_PAGE = """
+GPURenderPassEncoder.prototype.draw = () => {};
+window.devices = [];
+const { requestDevice } = GPUAdapter.prototype, { mapAsync } = GPUBuffer.prototype;
+GPUAdapter.prototype.requestDevice = async function (...options) {
+  devices.push(await requestDevice.apply(this, options));
+  return devices.at(-1);
+};
+GPUBuffer.prototype.mapAsync = function (...range) {
+  const read = mapAsync.apply(this, range);
+  if (window.dooms?.(this.size)) devices[0].destroy();
+  return read;
+};
+"""
+
+FRESH = "document.querySelectorAll('.ledger dd')[2].textContent"
+
+
+class Tab:
+    """A tab of Chromium, which takes commands on file descriptor 3 and answers on 4."""
+
+    def __init__(self, profile):
+        commands, self.commands = os.pipe()
+        self.answers, answers = os.pipe()
+
+        def connect():
+            for end, number in [(os.dup(commands), 3), (os.dup(answers), 4)]:
+                os.dup2(end, number)
+
+        flags = "--headless=new --no-sandbox --remote-debugging-pipe --window-size=420,420"
+        software = (
+            "--enable-unsafe-webgpu --use-webgpu-adapter=swiftshader --use-angle=swiftshader"
+            " --enable-features=Vulkan --use-vulkan=swiftshader --enable-unsafe-swiftshader"
+        )
+        self.browser = subprocess.Popen(
+            ["chromium", *flags.split(), *software.split(), f"--user-data-dir={profile}"],
+            preexec_fn=connect,
+            close_fds=False,
+            stderr=subprocess.DEVNULL,
+        )
+        os.close(answers)
+        self.unread, self.session = b"", {}
+        target = self.call("Target.createTarget", url="about:blank")
+        self.session = self.call("Target.attachToTarget", flatten=True, **target)
+
+    def call(self, method, **params):
+        command = {"id": 1, "method": method, "params": params, **self.session}
+        os.write(self.commands, json.dumps(command).encode() + b"\0")
+        while True:
+            while b"\0" not in self.unread:
+                more = os.read(self.answers, 1 << 16)
+                assert more, "Chromium has gone"
+                self.unread += more
+            text, self.unread = self.unread.split(b"\0", 1)
+            if "id" in (answer := json.loads(text)):
+                return answer.get("result", {})
+
+    def run(self, script):
+        return self.call("Runtime.evaluate", expression=script).get("result", {}).get("value")
+
+    def click(self, *labels):
+        """All of the clicks come between the same two frames."""
+        self.run(";".join(f"document.querySelector('[aria-label=\"{each}\"]').click()" for each in labels))
+
+    def expect(self, what, condition):
+        deadline = time.time() + 90
+        while not self.run(condition):
+            assert time.time() < deadline, f"It never happened that {what}."
+            time.sleep(0.5)
+
+
+@contextlib.contextmanager
+def open_page():
+    with tempfile.TemporaryDirectory(ignore_cleanup_errors=True) as profile:
+        server = subprocess.Popen(["stet", "run"], stdout=subprocess.PIPE, stderr=subprocess.STDOUT, text=True)
+        tab = None
+        try:
+            assert any(ADDRESS in line for line in server.stdout), "The page wasn't served."
+            tab = Tab(profile)
+            tab.call("Page.enable")
+            tab.call("Page.addScriptToEvaluateOnNewDocument", source=BEFORE_PAGE)
+            tab.call("Page.navigate", url=ADDRESS)
+            yield tab
+            print("passed")
+        finally:
+            for process in [server] + ([tab.browser] if tab else []):
+                process.terminate()
+                process.wait()
