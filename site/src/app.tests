@@ -285,13 +285,17 @@ test "all that lies on the paper outlasts the loss of the GPU, time after time" 
   set_time_limit(20m)
   tab = open_darkroom()
   for labels in [["Shuffle", "Leaf", "Draw"], ["Clear", "Key", "Draw"], ["Key", "Leaf", "Move"]] {
-    for label in labels { tab.click(label) }
+    for label in labels {
+      tab.click(label)
+      if label == "Clear" { tab.click("Clear the paper") }
+    }
+
     drag(tab, line((40.0, if labels[0] == "Clear" { 62.0 } else { 108.0 }), (155.0, 108.0), 2))
     tab.pointer_up()
     wait(1s)
     look(tab)
     before = overview(tab)
-    expect before.any(seen => seen < 50)
+    expect before.any(seen => seen.g < 50)
 
     tab.lose_gpu(missing_for: 1s)
     wait(3s)

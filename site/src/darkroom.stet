@@ -176,6 +176,12 @@ fn pass_on(edit world: World, order: Order, maker: Maker) {
     world.sheet_number == old world.sheet_number and identical(world.basin, old world.basin)
   }
 
+  // Nor does one wipe away a drawing. It's left as it was, or the pen adds to it.
+  claim if not order.may_discard and old world.sheet.has_drawing {
+    world.sheet.has_drawing
+      and (order.command is :press(_) | :move(_) or identical(world.sheet.ink, old world.sheet.ink))
+  }
+
   if not order.may_discard {
     // A question's dialog keeps keys from the page, but some may have come before it was drawn.
     if ask_before.running and order.command is not :move(_) | :release | :counted(..) { return }
@@ -207,6 +213,13 @@ fn agrees_to(loss: Loss) -> Bool {
       detail: "The print in the tray will be lost, unless stop bath has finished it by then.",
       accept: "Start a new sheet",
       decline: "Keep this sheet",
+      is_destructive: true,
+    )
+    :drawing => await dialog.confirm(
+      "Clear the paper?",
+      detail: "It wipes away your drawing, and takes the things off.",
+      accept: "Clear the paper",
+      decline: "Keep my drawing",
       is_destructive: true,
     )
   }

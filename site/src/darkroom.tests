@@ -1,5 +1,8 @@
 import test_tabs { BrowserTab, becomes_true, css, wait }
-import ./helpers { advice, drag, expose, figure, open_darkroom, open_demonstration, units }
+import ./helpers {
+  advice, color, drag, expose, figure, is_paper, look, open_darkroom, open_demonstration, overview,
+  shade, units,
+}
 
 with test_tabs
 
@@ -108,4 +111,33 @@ test "the shortcuts do nothing while a question is open, wherever the focus is" 
   expect is_dry(tab)
   tab.press("e")
   expect not is_dry(tab)
+}
+
+fn is_bare(tab: BrowserTab) -> Bool {
+  look(tab)
+  overview(tab).all(is_paper)
+}
+
+test "Clear asks first when there's a drawing, and only then" {
+  set_time_limit(10m)
+  tab = open_darkroom()
+  tab.click("Draw")
+  drag(tab, [(40.0, 108.0), (86.0, 108.0)])
+  tab.pointer_up()
+  look(tab)
+  before = overview(tab)
+  expect shade(tab, 63.0, 108.0) < 50 and not is_paper(color(tab, 160.0, 166.0))
+
+  tab.click("Clear")
+  tab.click("Keep my drawing")
+  expect not is_bare(tab) and overview(tab) == before
+
+  tab.click("Clear")
+  tab.click("Clear the paper")
+  expect is_bare(tab)
+
+  tab.click("Leaf")
+  expect not is_bare(tab)
+  tab.click("Clear")
+  expect not is_asking(tab) and is_bare(tab)
 }

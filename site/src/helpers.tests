@@ -69,7 +69,7 @@ pub fn expose(tab: BrowserTab) {
   wait(2100ms)
 }
 
-// The shades of places all over the paper.
-pub fn overview(tab: BrowserTab) -> List<Int> {
-  List.filled_by(70, k => shade(tab, F64(40 + k % 10 * 23), F64(39 + k / 10 * 23)))
+// The colors of places all over the paper.
+pub fn overview(tab: BrowserTab) -> List<TestColor> {
+  List.filled_by(70, k => color(tab, F64(40 + k % 10 * 23), F64(39 + k / 10 * 23)))
 }

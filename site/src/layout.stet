@@ -43,6 +43,15 @@ pub fn line_distance(place: Vec2, from: Vec2, to: Vec2) -> F32 {
   (place - from.mix(to, along.clamp(0, 1))).length()
 }
 
+// Whether a line crosses the paper, or a margin around it. It misses only if it's wholly beyond one
+// side, or the paper is wholly to one side of it.
+pub fn passes_over_paper(from: Vec2, to: Vec2, margin: F32) -> Bool {
+  (middle, along, half) = ((from + to) / 2 - tray_center, (to - from) / 2, paper_size / 2 + margin)
+  middle.x.abs() <= half.x + along.x.abs()
+    and middle.y.abs() <= half.y + along.y.abs()
+    and middle.cross(along).abs() <= half.x * along.y.abs() + half.y * along.x.abs()
+}
+
 // A rectangle of the window, in the page's pixels.
 pub data Area { corner: Vec2, size: Vec2 }
 

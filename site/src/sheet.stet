@@ -10,6 +10,7 @@ import ./layout {
 import ./things { Thing }
 
 const pen_radius: F32 = 2.2
+const pen_blur: F32 = 0.25
 
 // How many specks there are along the side of a cell.
 pub type Detail = Int where 1 <= it <= 8
@@ -19,6 +20,7 @@ pub type Sheet {
   light: Grid<F32>,
   pub readonly ink: Grid<F32>,
   pub readonly ink_changes: Int = 0,
+  pub readonly has_drawing: Bool = false,
   detail: Detail,
 }
 
@@ -36,18 +38,23 @@ pub fn Sheet.replace_paper(edit self) {
 
 pub fn Sheet.wipe_ink(edit self) {
   @ink_changes += 1
+  @has_drawing = false
   @ink.update((_, _, edit ink) => { ink = 0 })
 }
 
 // Puts back a copy of another sheet's ink.
-pub fn Sheet.restore_ink(edit self, specks: [F32]) { @ink.cells = gpu.Buffer.of(specks) }
+pub fn Sheet.restore_ink(edit self, specks: [F32]) {
+  @ink.cells = gpu.Buffer.of(specks)
+  @has_drawing = specks.any(ink => ink > 0)
+}
 
 pub fn Sheet.draw_line(edit self, from: Vec2, to: Vec2) {
   detail = F32(@detail)
   @ink_changes += 1
+  if layout.passes_over_paper(from, to, pen_radius + pen_blur) { @has_drawing = true }
   @ink.update((x, y, edit ink) => {
     distance = layout.line_distance(place_of_speck(x, y, detail), from, to)
-    ink = max(ink, smoothstep(pen_radius + 0.25, pen_radius - 0.25, distance))
+    ink = max(ink, smoothstep(pen_radius + pen_blur, pen_radius - pen_blur, distance))
   })
 }
 

@@ -65,3 +65,37 @@ test "new paper has no light on it, and lies under the same drawing" {
   sheet.wipe_ink()
   expect sheet.ink_at(vec2(200, 50)) == 0
 }
+
+fn Sheet.shows_ink(self) -> Bool { @ink.cells.items().any(ink => ink > 0) }
+
+test "a line that leaves any ink counts as a drawing" (a: u8, b: u8, c: u8, d: u8) {
+  var sheet = Sheet(1)
+  sheet.draw_line(vec2(F32(a) * 1.5, F32(b)), vec2(F32(c) * 1.5, F32(d)))
+  expect sheet.has_drawing or not sheet.shows_ink()
+}
+
+test "a pen that stays off the paper makes no drawing, but one that grazes or crosses it does" {
+  for (from, to, is_drawn) in [
+    (vec2(21, 100), vec2(21, 100), false),
+    (vec2(23, 100), vec2(23, 100), true),
+    (vec2(0, 199), vec2(300, 199), false),
+    (vec2(0, 197), vec2(300, 197), true),
+    (vec2(-20, 50), vec2(50, -20), false),
+    (vec2(0, 60), vec2(60, 0), true),
+    (vec2(-50, 100), vec2(400, 100), true),
+  ] {
+    var sheet = Sheet(1)
+    sheet.draw_line(from, to)
+    expect sheet.has_drawing == is_drawn and sheet.shows_ink() == is_drawn
+  }
+}
+
+test "ink that's put back is a drawing, unless it had been wiped" {
+  var sheet = Sheet(1), other = Sheet(1)
+  sheet.draw_line(vec2(200, 50), vec2(200, 50))
+  other.restore_ink(sheet.ink.cells.items())
+  expect other.has_drawing
+  sheet.wipe_ink()
+  other.restore_ink(sheet.ink.cells.items())
+  expect not sheet.has_drawing and not other.has_drawing
+}

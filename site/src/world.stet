@@ -175,11 +175,12 @@ pub fn World.obey(edit self, command: Command) {
 }
 
 // Work that a command would throw away.
-pub type Loss = print
+pub type Loss = print | drawing
 
 pub fn World.loss_by(self, command: Command) -> Loss? {
   match command {
     :new_sheet if @stage is :wet and @enlarger.percent() > 0 => :print
+    :clear if @stage is :dry and @sheet.has_drawing => :drawing
     else => none
   }
 }
