@@ -5,7 +5,7 @@ import shading { Vec2, direction, vec2 }
 import ./layout { box_distance, paper_corner, paper_size, tray_center }
 import ./things { Kind, Thing }
 
-pub const most_things = 24
+const most_things = 24
 
 // How far outside its outline a thing can be picked up, in cells.
 const reach: F32 = 3
@@ -52,10 +52,23 @@ pub fn Arrangement.shuffle(edit self) {
   for kind in kinds { @add(kind) }
 }
 
-pub fn Arrangement.add_leaf(edit self) { @add(leaves[@dice.below(leaves.size)]) }
-pub fn Arrangement.add_key(edit self) { @add(keys[@dice.below(keys.size)]) }
+pub fn Arrangement.is_full(self) -> Bool { @things.size >= most_things }
 
-// Tries many places, and takes the roomiest. On a full sheet, the lowest thing makes way.
+pub fn Arrangement.add_leaf(edit self) { @add_one_of(leaves) }
+pub fn Arrangement.add_key(edit self) { @add_one_of(keys) }
+
+fn Arrangement.add_one_of(edit self, kinds: [Kind]) {
+  // Nothing makes way for a new thing, and the paper holds 24.
+  claim if old @things.size >= 24 {
+    identical(self, old self)
+  } else {
+    @things.size == old @things.size + 1 and identical(@things[..@things.size - 1], old @things[..])
+  }
+
+  if not @is_full() { @add(kinds[@dice.below(kinds.size)]) }
+}
+
+// Tries many places, and takes the roomiest.
 fn Arrangement.add(edit self, kind: Kind) {
   var best = @toss(kind)
   for _ in 0..120 {
@@ -63,7 +76,6 @@ fn Arrangement.add(edit self, kind: Kind) {
     if @room_for(other) > @room_for(best) { best = other }
   }
 
-  if @things.size >= most_things { _ = @things.remove(0) }
   @things.push(best)
   @grip = none
 }

@@ -10,12 +10,13 @@ test "a shuffle lays six things on the paper, both keys among them" (seed: u16) 
   expect arrangement.things.all(thing => box_distance(thing.at - tray_center, paper_size, 0) < 0)
 }
 
-test "a full sheet makes way for one more" {
+test "a full sheet takes no more things, and loses none" {
   var arrangement = Arrangement(1)
-  for _ in 0..most_things { arrangement.add_leaf() }
+  for _ in 0..18 { arrangement.add_leaf() }
+  before = arrangement.things
   arrangement.add_key()
-  expect arrangement.things.size == most_things
-    and arrangement.things[most_things - 1].kind.is_key()
+  arrangement.add_leaf()
+  expect before.size == 24 and arrangement.things == before and before[0].kind is :fern
 }
 
 test "a thing is picked up by its body, and not by the paper around it" {

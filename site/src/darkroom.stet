@@ -193,6 +193,10 @@ fn pass_on(edit world: World, order: Order, maker: Maker) {
     }
   }
 
+  if order.command is :add_leaf | :add_key and world.arrangement.is_full() {
+    toasts.show("The paper is full. Drag something off it to make room.")
+  }
+
   was_wet = world.stage is :wet
   world.obey(order.command)
   if was_wet and world.stage is :finished {

@@ -141,3 +141,28 @@ test "Clear asks first when there's a drawing, and only then" {
   tab.click("Clear")
   expect not is_asking(tab) and is_bare(tab)
 }
+
+test "a 25th thing replaces nothing, and there's room again once one is dragged off" {
+  set_time_limit(20m)
+  full = "The paper is full. Drag something off it to make room."
+  tab = open_darkroom()
+  for _ in 0..18 { tab.press("l") }
+  look(tab)
+  before = overview(tab)
+  expect not tab.is_visible(full)
+
+  for label in ["Key", "Leaf"] {
+    tab.click(label)
+    look(tab)
+    expect overview(tab) == before and tab.is_visible(full)
+    tab.click("Dismiss")
+  }
+
+  // A leaf may lie over the key, and trail well behind the hand.
+  drag(tab, [(160.0, 166.0), (360.0, 166.0)])
+  tab.pointer_up()
+  tab.click("Key")
+  expect not tab.is_visible(full)
+  tab.click("Key")
+  expect tab.is_visible(full)
+}
