@@ -148,6 +148,8 @@ pub fn World.obey(edit self, command: Command) {
     (@stage is :finished) == old (@stage is :finished or @is_finished_by(command))
   }
 
+  claim if old @is_finished_by(command) { @hand.tool is :rock }
+
   // Any other count only changes the figures, so it can't undo what the person has done.
   claim if command is :counted(..) and not old @is_finished_by(command) {
     identical(self, World { ..old self, tally: @tally })
@@ -270,6 +272,9 @@ fn World.note(edit self, sheet_number: Int, tally: Tally) {
   if @stage is :finished or tally.percent_stopped() < 100 { return }
   @stage = :finished
   @shows_dye = false
+
+  // A brush would lie across the print. A hand that's rocking the tray needn't let go.
+  if @hand.tool is not :rock { @choose(:rock) }
   if @flood?.chemical == :stop_bath { @flood = none }
 }
 

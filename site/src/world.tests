@@ -82,6 +82,23 @@ test "finishing a print puts the dye away, but it can be looked at afterward" {
   expect world.shows_dye
 }
 
+test "finishing a print puts the brush away, but it can be chosen again" {
+  var world = flooded()
+  world.obey_all([:choose(:brush), :press(vec2(250, 100))])
+  world.run(10)
+  world.obey(:counted(0, all_stopped))
+  world.run(25)
+  expect world.hand.tool is :rock and world.brush.presence < 0.01 and world.tilt == Vec2.zero()
+  world.obey_all([:choose(:brush), :counted(0, all_stopped)])
+  expect world.hand.tool is :brush
+}
+
+test "finishing a print doesn't drop a tray that's held tipped" {
+  var world = flooded()
+  world.obey_all([:press(vec2(250, 100)), :counted(0, all_stopped)])
+  expect world.hand.is_using(:rock)
+}
+
 test "a late count of the last sheet doesn't finish the next" {
   var world = flooded()
   world.obey_all([:new_sheet, :counted(0, all_stopped)])
