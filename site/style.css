@@ -94,8 +94,11 @@ dialog.enlargement { width: min(94vw, 105vh); max-width: none; padding: 1rem; }
 .enlargement footer { display: flex; align-items: center; gap: 0.5rem; margin: 0.75rem 0 0; }
 .enlargement footer p { flex: 1; margin: 0; }
 
+/* Where there's no room beside a tool's icon, its name goes under it. A finger gets no tooltip. */
 @media (max-width: 960px) {
-  .group .control span { display: none; }
+  .group { flex: auto; max-width: 16rem; }
+  .group .control { flex: auto; flex-direction: column; gap: 0.1rem; height: auto; padding: 0.3rem 0.1rem; font-size: 0.7rem; }
+  .group .control svg { font-size: 1rem; }
 }
 
 /* On a phone, or in any narrow window, the side panel goes under the tray. */

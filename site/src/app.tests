@@ -336,6 +336,28 @@ test "the tray, the tools and the drying line can be reached in a window of any 
   }
 }
 
+test "a phone shows the name of every tool" {
+  set_time_limit(10m)
+  tab = open_blank_tab()
+  tab.add_gpu()
+  tab.add_touch_screen()
+  tab.visit("/")
+  tab.set_gpu_drawing(false)
+  for (key, names) in [
+    ("n", "Move Draw Brush Jug Leaf Key Shuffle Clear"),
+    ("d", "Rock Brush Jug Dropper Keep rocking Dye"),
+  ] {
+    tab.press(key)
+    wait(40ms)
+    for (width, height) in [(390, 760), (320, 568)] {
+      tab.resize(width, height)
+      expect tab.texts(css(".group .control span")).join(" ") == names
+      expect not tab.overflows_horizontally(css("main > footer, .group, .group .control"))
+      for end in ["first", "last"] { expect is_within(tab, ".group:{end}-child", "main") }
+    }
+  }
+}
+
 test "a key that's held down acts once" {
   set_time_limit(10m)
   tab = open_darkroom()
