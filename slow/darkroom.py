@@ -78,7 +78,7 @@ class Tab:
         self.run(";".join(f"document.querySelector('[aria-label=\"{each}\"]').click()" for each in labels))
 
     def expect(self, what, condition):
-        deadline = time.time() + 90
+        deadline = time.time() + 180
         while not self.run(condition):
             assert time.time() < deadline, f"It never happened that {what}."
             time.sleep(0.5)

@@ -1,0 +1,28 @@
+#!/usr/bin/env python3
+"""Takes the GPU away while a finished print is being read, and checks that the next one hangs.
+
+A page test can't do that, since its tab lets every read finish first.
+"""
+from darkroom import FRESH, open_page
+
+PRINTS = "document.querySelectorAll('.print').length"
+
+
+def finish_a_print(tab):
+    tab.click("Develop")
+    tab.expect("developer was counted", f"{FRESH} != '0'")
+    tab.click("Stop bath")
+
+
+with open_page() as tab:
+    tab.expect("the tutor began", "document.querySelector('header p').textContent.includes('enlarger')")
+    tab.click("New sheet")
+
+    # Nothing has been drawn on the paper, so a print is the only read of this size.
+    tab.run("window.dooms = size => size >= 1200 * 880 * 4")
+    finish_a_print(tab)
+    tab.expect("the darkroom started again", f"devices.length == 2 && {FRESH} == '0'")
+    assert tab.run(PRINTS) == 0, "The GPU was lost too late to test anything."
+
+    finish_a_print(tab)
+    tab.expect("the next print hung", f"{PRINTS} == 1")
