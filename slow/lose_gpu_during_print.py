@@ -1,7 +1,8 @@
 #!/usr/bin/env python3
 """Takes the GPU away while a finished print is being read, and checks that the next one hangs.
 
-A page test can't do that, since its tab lets every read finish first.
+The page also has to own up to the first. A page test can't do this, since its tab lets every read
+finish first.
 """
 from darkroom import FRESH, open_page
 
@@ -23,6 +24,7 @@ with open_page() as tab:
     finish_a_print(tab)
     tab.expect("the darkroom started again", f"devices.length == 2 && {FRESH} == '0'")
     assert tab.run(PRINTS) == 0, "The GPU was lost too late to test anything."
+    assert tab.run('document.body.textContent.includes("couldn\'t be kept")'), "The print was lost without a word."
 
     finish_a_print(tab)
     tab.expect("the next print hung", f"{PRINTS} == 1")
