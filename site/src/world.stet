@@ -272,10 +272,10 @@ fn World.note(edit self, sheet_number: Int, tally: Tally) {
   if @stage is :finished or tally.percent_stopped() < 100 { return }
   @stage = :finished
   @shows_dye = false
+  if @flood?.chemical == :stop_bath { @flood = none }
 
   // A brush would lie across the print. A hand that's rocking the tray needn't let go.
   if @hand.tool is not :rock { @choose(:rock) }
-  if @flood?.chemical == :stop_bath { @flood = none }
 }
 
 // ## Time
