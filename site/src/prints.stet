@@ -4,6 +4,7 @@ import gpu
 import icons { Icon }
 import extra/zoomable { Zoomable }
 import widgets/dialog { Dialog }
+import widgets/toasts
 import ./device
 import ./line { Line, Maker }
 import ./picture { print_height, print_width }
@@ -16,6 +17,9 @@ var enlarged: Print? = none
 
 pub action hang(pixels: gpu.Buffer<u32>, maker: Maker, treatment: Text) {
   queue if running
+
+  // The person's print hangs, or the page says why not.
+  claim if maker is :person { Line.hang called or toasts.show called }
 
   colors = await device.read_back(pixels) else return
   var bytes = List<u8>()
