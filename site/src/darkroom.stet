@@ -161,7 +161,7 @@ fn recover() -> World? {
     @tutor = Tutor()
   } else {
     toasts.show(
-      "The browser reset its graphics, so this is a new sheet. Your things, drawing and prints were kept.",
+      "The browser reset its graphics, so this is a new sheet. Your things, your drawing and the prints on the line were kept.",
       kind: :warning,
       duration: 0s,
     )
@@ -200,7 +200,11 @@ fn pass_on(edit world: World, order: Order, maker: Maker) {
   was_wet = world.stage is :wet
   world.obey(order.command)
   if was_wet and world.stage is :finished {
-    prints.hang(picture.print(world.sheet, world.basin.tray.grid), maker, world.handling.summary())
+    prints.collect(
+      picture.print(world.sheet, world.basin.tray.grid),
+      maker,
+      world.handling.summary(),
+    )
   }
 }
 

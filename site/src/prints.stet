@@ -15,20 +15,33 @@ type Print = line.Print<OffscreenCanvas>
 var drying = Line<OffscreenCanvas>()
 var enlarged: Print? = none
 
-pub action hang(pixels: gpu.Buffer<u32>, maker: Maker, treatment: Text) {
+pub action collect(pixels: gpu.Buffer<u32>, maker: Maker, treatment: Text) {
   queue if running
 
-  // The person's print hangs, or the page says why not.
-  claim if maker is :person { Line.hang called or toasts.show called }
+  await hang(pixels, maker, treatment)
+}
 
-  colors = await device.read_back(pixels) else return
+fn hang(pixels: gpu.Buffer<u32>, maker: Maker, treatment: Str) {
+  // The person's print hangs, or the page says why not.
+  claim if succeeds and maker is :person { Line.hang called or toasts.show called }
+
+  colors = await device.read_back(pixels) else {
+    if maker is :person {
+      warn("The graphics were reset as your print finished, so it couldn't be kept.")
+    }
+
+    return
+  }
+
   var bytes = List<u8>()
   for pixel in colors { bytes.put_le32(pixel) }
   picture = OffscreenCanvas(print_width, print_height)
-  pen = picture.get_context("2d") else return
+  pen = picture.get_context("2d") else panic("a new canvas has a 2D context")
   pen.put_image_data(ImageData(Uint8ClampedArray(bytes), print_width), 0, 0)
   @drying.hang(maker, if maker is :tutor { "Tutor: {treatment}" } else { treatment }, picture)
 }
+
+fn warn(text: Str) { toasts.show(text, kind: :warning, duration: 0s) }
 
 action save(print: Print) {
   skip if running
