@@ -1,6 +1,6 @@
 // Which prints stay on the drying line.
 
-// The demonstration never ends, and each picture takes 4 MB.
+// The demonstration never ends, and each picture takes a megabyte or two.
 const most_from_tutor = 12
 
 pub type Maker = person | tutor

@@ -9,10 +9,11 @@ import ./device
 import ./line { Line, Maker }
 import ./picture { print_height, print_width }
 
-// The picture is kept off the GPU, so it outlasts the loss of one.
-type Print = line.Print<OffscreenCanvas>
+// The picture is kept off the GPU, so it outlasts the loss of one. It's a PNG, since the person's
+// prints pile up, and each one's pixels would take 4 MB.
+type Print = line.Print<File>
 
-var drying = Line<OffscreenCanvas>()
+var drying = Line<File>()
 var enlarged: Print? = none
 
 pub action collect(pixels: gpu.Buffer<u32>, maker: Maker, treatment: Text) {
@@ -33,27 +34,33 @@ fn hang(pixels: gpu.Buffer<u32>, maker: Maker, treatment: Str) {
     return
   }
 
+  png = await png_of(colors)
+  @drying.hang(maker, if maker is :tutor { "Tutor: {treatment}" } else { treatment }, png)
+}
+
+fn png_of(colors: [u32]) -> File {
   var bytes = List<u8>()
   for pixel in colors { bytes.put_le32(pixel) }
   picture = OffscreenCanvas(print_width, print_height)
   pen = picture.get_context("2d") else panic("a new canvas has a 2D context")
   pen.put_image_data(ImageData(Uint8ClampedArray(bytes), print_width), 0, 0)
-  @drying.hang(maker, if maker is :tutor { "Tutor: {treatment}" } else { treatment }, picture)
+  File([await picture.convert_to_blob(type: "image/png")], "print.png", type: "image/png")
 }
 
 fn warn(text: Str) { toasts.show(text, kind: :warning, duration: 0s) }
 
-action save(print: Print) {
-  skip if running
-
-  png = await print.picture.convert_to_blob(type: "image/png")
-  Files.download(File([png], "photogram-{print.number}.png", type: "image/png"))
+fn save(print: Print) {
+  Files.download(File([print.picture], "photogram-{print.number}.png", type: "image/png"))
 }
 
-fn paint(canvas: HTMLCanvasElement, print: Print) {
+action paint(canvas: HTMLCanvasElement, print: Print) {
+  overlap if running
+
   pen = canvas.get_context("2d") else return
+  bitmap = await window.create_image_bitmap(print.picture)
   pen.image_smoothing_quality = :high
-  pen.draw_image(print.picture, 0, 0, canvas.width, canvas.height)
+  pen.draw_image(bitmap, 0, 0, canvas.width, canvas.height)
+  bitmap.close()
 }
 
 pub view DryingLine() {
