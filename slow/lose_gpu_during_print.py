@@ -7,6 +7,7 @@ finish first.
 from darkroom import FRESH, open_page
 
 PRINTS = "document.querySelectorAll('.print').length"
+ASKS = "!dispatchEvent(new Event('beforeunload', { cancelable: true }))"
 
 
 def finish_a_print(tab):
@@ -26,5 +27,9 @@ with open_page() as tab:
     assert tab.run(PRINTS) == 0, "The GPU was lost too late to test anything."
     assert tab.run('document.body.textContent.includes("couldn\'t be kept")'), "The print was lost without a word."
 
+    # This read is left alone. It's a moment when a reload would lose the print.
+    tab.run(f"window.dooms = size => void (size >= 1200 * 880 * 4 && setTimeout(() => window.asked = {ASKS}))")
     finish_a_print(tab)
     tab.expect("the next print hung", f"{PRINTS} == 1")
+    assert tab.run("window.asked"), "A reload wouldn't have asked, though the print wasn't stored."
+    tab.expect("a reload stopped asking", f"!({ASKS})")

@@ -1,7 +1,7 @@
 import test_tabs { BrowserTab, becomes_true, css, wait }
 import ./helpers {
-  advice, color, drag, expose, figure, is_paper, look, open_darkroom, open_demonstration, overview,
-  shade, units,
+  advice, captions, color, drag, expose, figure, is_paper, look, open_darkroom, open_demonstration,
+  overview, reload, saved, shade, units,
 }
 
 with test_tabs
@@ -18,7 +18,7 @@ fn is_dry(tab: BrowserTab) -> Bool {
   tab.is_enabled("Expose") and figure(tab, "Exposure") == "0%"
 }
 
-test "New sheet asks about a print that's nearly stopped, and it hangs meanwhile" {
+test "New sheet asks about a print that's nearly stopped, which hangs meanwhile and is kept" {
   set_time_limit(40m)
   tab = open_darkroom()
   expose(tab)
@@ -30,9 +30,14 @@ test "New sheet asks about a print that's nearly stopped, and it hangs meanwhile
   expect is_asking(tab) and tab.is_visible(new_sheet_question) and tab.count(css(".print")) == 0
 
   wait(5s)
-  expect is_asking(tab) and tab.texts(css(".print")) == ["Still 8 s"]
+  expect is_asking(tab) and captions(tab) == ["Still 8 s"]
   tab.click("Start a new sheet")
-  expect is_dry(tab) and tab.texts(css(".print")) == ["Still 8 s"]
+  expect is_dry(tab) and captions(tab) == ["Still 8 s"]
+
+  before = saved(tab, "Print 1: Still 8 s")
+  reload(tab)
+  expect captions(tab) == ["Still 8 s"] and before.size > 100_000
+  expect saved(tab, "Print 1: Still 8 s") == before
 }
 
 test "New sheet only takes a developing print with a yes, and takes an unexposed one at once" {

@@ -1,5 +1,5 @@
 // What the page tests share.
-import test_tabs { BrowserTab, TestColor, css, open_blank_tab, wait }
+import test_tabs { BrowserTab, TestColor, becomes_true, css, open_blank_tab, wait }
 
 // The tests' GPU is drawn in software, so they only draw when they're about to look.
 pub fn open_demonstration() -> BrowserTab {
@@ -72,4 +72,21 @@ pub fn expose(tab: BrowserTab) {
 // The colors of places all over the paper.
 pub fn overview(tab: BrowserTab) -> List<TestColor> {
   List.filled_by(70, k => color(tab, F64(40 + k % 10 * 23), F64(39 + k / 10 * 23)))
+}
+
+pub fn captions(tab: BrowserTab) -> List<Text> { tab.texts(css(".print")) }
+
+pub fn reload(tab: BrowserTab) {
+  tab.reload()
+  wait(200ms)
+}
+
+// The file that Save gives for the print that has this label.
+pub fn saved(tab: BrowserTab, label: Str) -> List<u8> {
+  count = tab.downloads().size
+  tab.click(label)
+  tab.click("Save")
+  expect becomes_true(5s, () => tab.downloads().size > count)
+  tab.click("Close")
+  tab.downloads()[count].body
 }

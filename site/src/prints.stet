@@ -2,62 +2,119 @@
 import browser
 import gpu
 import icons { Icon }
+import router
 import extra/zoomable { Zoomable }
 import widgets/dialog { Dialog }
 import widgets/toasts
+import ./album
 import ./device
+import ./entry { Entry }
 import ./line { Line, Maker }
 import ./picture { print_height, print_width }
 
 // The picture is kept off the GPU, so it outlasts the loss of one. It's a PNG, since the person's
-// prints pile up, and each one's pixels would take 4 MB.
-type Print = line.Print<File>
+// prints pile up, and each one's pixels would take 4 MB. `key` is its place in the album, which the
+// tutor's prints don't have.
+data Picture { png: File, key: Text? }
+type Print = line.Print<Picture>
 
-var drying = Line<File>()
+var drying = Line<Picture>()
 var enlarged: Print? = none
+var has_read_album = false
+
+// How many of the person's prints are finished, and still on their way into the album.
+var in_transit = 0
+
+fn picture_of(png: [u8], key: Text?) -> Picture {
+  Picture { png: Files.from_bytes("print.png", "image/png", png), key }
+}
+
+task hang_stored_prints {
+  if await album.open() is some(files) {
+    var unreadable = 0
+    for (key, file) in files {
+      match await album.read(file) {
+        some(entry) => @drying.hang(:person, entry.caption, picture_of(entry.png, key))
+        none => unreadable += 1
+      }
+    }
+
+    if unreadable > 0 {
+      warn("{unreadable.with_noun("stored print", "stored prints")} couldn't be read.")
+    }
+  } else {
+    warn("The browser refused its storage, so any prints that are there couldn't be read.")
+  }
+
+  @has_read_album = true
+}
+
+task guard_transit {
+  run while @in_transit > 0
+
+  await router.ask_before_leaving("Your print hasn't been stored yet. Leave anyway?")
+}
 
 pub action collect(pixels: gpu.Buffer<u32>, maker: Maker, treatment: Text) {
-  queue if running
+  overlap if running
 
+  if maker is :person { @in_transit += 1 }
   await hang(pixels, maker, treatment)
+  if maker is :person { @in_transit -= 1 }
 }
 
 fn hang(pixels: gpu.Buffer<u32>, maker: Maker, treatment: Str) {
-  // The person's print hangs, or the page says why not.
-  claim if succeeds and maker is :person { Line.hang called or toasts.show called }
+  // The person's print hangs and is stored, or else the page says so. The tutor's is never stored.
+  claim if succeeds and maker is :person {
+    (Line.hang called and Storage.set_file returned true) or toasts.show called
+  }
 
-  colors = await device.read_back(pixels) else {
+  claim if maker is :tutor { Storage.set_file never called }
+
+  drawn = if await device.read_back(pixels) is some(colors) { await png_of(colors) } else { none }
+  png = drawn else {
     if maker is :person {
-      warn("The graphics were reset as your print finished, so it couldn't be kept.")
+      warn("The browser lost your print just as it finished, so it couldn't be kept.")
     }
 
     return
   }
 
-  png = await png_of(colors)
-  @drying.hang(maker, if maker is :tutor { "Tutor: {treatment}" } else { treatment }, png)
+  // The stored prints are older, so they hang first.
+  await until @has_read_album
+  if maker is :tutor {
+    @drying.hang(:tutor, "Tutor: {treatment}", picture_of(png, none))
+    return
+  }
+
+  key = album.new_key()
+  @drying.hang(:person, treatment, picture_of(png, key))
+  if not await album.keep(key, Entry { caption: treatment, png }) {
+    warn("The browser couldn't store “{treatment}”, so it won't be kept. Enlarge it and save it.")
+  }
 }
 
-fn png_of(colors: [u32]) -> File {
+fn png_of(colors: [u32]) -> List<u8>? {
   var bytes = List<u8>()
   for pixel in colors { bytes.put_le32(pixel) }
   picture = OffscreenCanvas(print_width, print_height)
-  pen = picture.get_context("2d") else panic("a new canvas has a 2D context")
+  pen = try picture.get_context("2d")
   pen.put_image_data(ImageData(Uint8ClampedArray(bytes), print_width), 0, 0)
-  File([await picture.convert_to_blob(type: "image/png")], "print.png", type: "image/png")
+  blob = await picture.convert_to_blob(type: "image/png") catch _ { return none }
+  await Files.read_bytes(File([blob], "print.png"))
 }
 
 fn warn(text: Str) { toasts.show(text, kind: :warning, duration: 0s) }
 
 fn save(print: Print) {
-  Files.download(File([print.picture], "photogram-{print.number}.png", type: "image/png"))
+  Files.download(File([print.picture.png], "photogram-{print.number}.png", type: "image/png"))
 }
 
 action paint(canvas: HTMLCanvasElement, print: Print) {
   overlap if running
 
   pen = canvas.get_context("2d") else return
-  bitmap = await window.create_image_bitmap(print.picture)
+  bitmap = await window.create_image_bitmap(print.picture.png)
   pen.image_smoothing_quality = :high
   pen.draw_image(bitmap, 0, 0, canvas.width, canvas.height)
   bitmap.close()
