@@ -91,8 +91,8 @@ h1 { margin: 0.6rem 0 0; font-size: 1.6rem; font-weight: 500; line-height: 1.1; 
 
 dialog.enlargement { width: min(94vw, 105vh); max-width: none; padding: 1rem; }
 .enlargement canvas { display: block; width: 100%; height: auto; }
-.enlargement footer { display: flex; align-items: center; gap: 0.5rem; margin: 0.75rem 0 0; }
-.enlargement footer p { flex: 1; margin: 0; }
+.enlargement footer { display: flex; flex-wrap: wrap; align-items: center; gap: 0.5rem; margin: 0.75rem 0 0; }
+.enlargement footer p { flex: 1 1 12rem; margin: 0; }
 
 /* Where there's no room beside a tool's icon, its name goes under it. A finger gets no tooltip. */
 @media (max-width: 960px) {

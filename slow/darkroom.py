@@ -29,6 +29,8 @@ GPUBuffer.prototype.mapAsync = function (...range) {
 """
 
 FRESH = "document.querySelectorAll('.ledger dd')[2].textContent"
+PRINTS = "document.querySelectorAll('.print').length"
+ASKS_BEFORE_RELOAD = "!dispatchEvent(new Event('beforeunload', { cancelable: true }))"
 
 
 class Tab:
@@ -82,6 +84,15 @@ class Tab:
         while not self.run(condition):
             assert time.time() < deadline, f"It never happened that {what}."
             time.sleep(0.5)
+
+    def take_over(self):
+        self.expect("the tutor began", "document.querySelector('header p').textContent.includes('enlarger')")
+        self.click("New sheet")
+
+    def finish_a_print(self):
+        self.click("Develop")
+        self.expect("developer was counted", f"{FRESH} != '0'")
+        self.click("Stop bath")
 
 
 @contextlib.contextmanager

@@ -6,6 +6,7 @@ import ./entry { Entry }
 const folder = "prints/"
 
 var newest: Uuid? = none
+var refused = Set<Text>()
 
 // Keys sort in the order of their making, even if the clock has been set back since the last visit.
 pub fn new_key() -> Text {
@@ -25,5 +26,17 @@ pub fn read(file: File) -> Entry? { Entry.unpack(try await Files.read_bytes(file
 
 // Returns false if the browser couldn't store it.
 pub fn keep(key: Str, entry: Entry) -> Bool {
-  await Storage.set_file(key, Files.from_bytes("print", "application/octet-stream", entry.packed()))
+  claim before Storage.set_file(written, file) { written == key and file is not none }
+
+  file = Files.from_bytes("print", "application/octet-stream", entry.packed())
+  is_kept = await Storage.set_file(key, file)
+  if not is_kept { @refused.add(key) }
+  is_kept
+}
+
+// Returns false if the print is still stored. This comes after any `keep` that's under way.
+pub fn forget(key: Str) -> Bool {
+  claim before Storage.set_file(written, file) { written == key and file is none }
+
+  await Storage.set_file(key, none) or @refused.has(key)
 }

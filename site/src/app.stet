@@ -3,11 +3,13 @@ import browser
 import widgets/dialog
 import widgets/toasts
 import widgets/tooltips
+import ./album
 import ./controls { Steps, Toolbar }
 import ./darkroom { place_of }
 import ./device
 import ./keyboard { Stage }
 import ./ledger { Ledger }
+import ./line { Line }
 import ./prints { DryingLine }
 
 // The demonstration never clears away the person's work unless they've agreed.
@@ -21,6 +23,12 @@ claim before darkroom.insist_on(_) {
     or darkroom.holds_own_work returned false
     or darkroom.takes_over returned true
 }
+
+// A print only leaves the line or the album after a yes, and none is stored over another.
+claim before Line.take_down(_, _) { dialog.confirm returned true }
+claim before album.forget(_) { dialog.confirm returned true }
+claim before album.keep(key, _) { album.new_key returned key }
+claim never uses Storage.set except [album.keep, album.forget]
 
 view Page() {
   <main class="dark" on.keydown={controls.press_key(event)}>

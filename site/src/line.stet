@@ -8,8 +8,12 @@ pub data Print<Picture> { key number: Int, maker: Maker, caption: Text, picture:
 
 // The newest comes first.
 pub type Line<Picture> { pub readonly prints: List<Print<Picture>> }
-  // Nothing takes down a print that the person made.
-  claim every method {
+  // No two prints have the same number.
+  claim every later in 0..@prints.size {
+    every earlier in 0..later { @prints[earlier].number > @prints[later].number }
+  }
+  // Nothing else takes down a print that the person made.
+  claim every method except [take_down] {
     every print in old @prints {
       print.maker is :tutor or @prints.any(kept => identical(kept, print))
     }
@@ -27,4 +31,11 @@ pub fn Line.hang<Picture>(edit self, maker: Maker, caption: Str, take picture: P
     oldest = @prints.find_last_where(print => print.maker is :tutor) else panic("some were counted")
     _ = @prints.remove(oldest)
   }
+}
+
+pub fn Line.take_down<Picture>(edit self, number: Int) {
+  // That print goes, and the others stay in their order.
+  claim identical(@prints, (old @prints).filter(print => print.number != number))
+
+  if @prints.find_where(print => print.number == number) is some(at) { _ = @prints.remove(at) }
 }

@@ -23,3 +23,10 @@ test "the person's print outlasts a demonstration that's left running" {
 test "the person's thirteenth print doesn't push their first off the line" {
   expect hung(List.filled(13, Maker.person)).prints.size == 13
 }
+
+test "a print that's taken down goes alone, and the next doesn't share a number" {
+  var line = hung([:person, :person, :tutor, :person])
+  for number in [2, 2, 9] { line.take_down(number) }
+  line.hang(:person, "", 4)
+  expect line.prints.map(print => (print.number, print.picture)) == [(5, 4), (4, 3), (3, 2), (1, 0)]
+}

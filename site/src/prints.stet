@@ -106,6 +106,31 @@ fn png_of(colors: [u32]) -> List<u8>? {
 
 fn warn(text: Str) { toasts.show(text, kind: :warning, duration: 0s) }
 
+action take_down(print: Print) {
+  skip if running
+
+  if not await agrees_to_take_down(print) { return }
+
+  // It stays on the line if a reload would bring it back.
+  if print.picture.key is some(key) and not await album.forget(key) {
+    warn("The browser couldn't remove “{print.caption}” from its storage, so it still hangs.")
+    return
+  }
+
+  @drying.take_down(print.number)
+  if @enlarged?.number == print.number { @enlarged = none }
+}
+
+fn agrees_to_take_down(print: Print) -> Bool {
+  await dialog.confirm(
+    "Take down this print?",
+    detail: "“{print.caption}” will be gone for good, unless you've saved it.",
+    accept: "Take it down",
+    decline: "Keep it",
+    is_destructive: true,
+  )
+}
+
 fn save(print: Print) {
   Files.download(File([print.picture.png], "photogram-{print.number}.png", type: "image/png"))
 }
@@ -148,6 +173,7 @@ view Enlargement(print: Print) {
     </Zoomable>
     <footer>
       <p>{print.caption}</p>
+      <button on.click={take_down(print)}><Icon name={icons.trash_2}/>"Take down"</button>
       <button on.click={save(print)}><Icon name={icons.download}/>"Save"</button>
       <button autofocus on.click={@enlarged = none}>"Close"</button>
     </footer>

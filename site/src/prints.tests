@@ -57,7 +57,49 @@ test "a stored print that can't be read is owned up to and left alone, and the o
   }
 }
 
-// Stop bath needs wet paper, and stops a nearly dry tray too.
+fn agree_to_take_down(tab: BrowserTab, label: Str) {
+  tab.click(label)
+  tab.click("Take down")
+  tab.click("Take it down")
+}
+
+test "Take down asks first, and then removes that print alone, for good" {
+  tab = open_with_three_prints()
+  tab.click("Print 2: Rocked 9 s")
+  tab.click("Take down")
+  tab.click("Keep it")
+  expect captions(tab).size == 3
+  reload(tab)
+  expect captions(tab).size == 3
+
+  agree_to_take_down(tab, "Print 2: Rocked 9 s")
+  expect captions(tab) == ["Brushed 4 s", "Still 8 s"] and tab.count(css("dialog")) == 0
+  reload(tab)
+  expect captions(tab) == ["Brushed 4 s", "Still 8 s"]
+
+  tab.store_file(key_of(3), "damaged".bytes)
+  reload(tab)
+  expect captions(tab) == ["Still 8 s"] and notices(tab) == "1 stored print couldn't be read."
+}
+
+test "a tab that still shows a print doesn't bring it back, and can take it down too" {
+  (first, second) = (open_with_three_prints(), open_tab("/"))
+  agree_to_take_down(first, "Print 2: Rocked 9 s")
+  agree_to_take_down(second, "Print 1: Still 8 s")
+  reload(first)
+  expect captions(first) == ["Brushed 4 s"]
+  agree_to_take_down(second, "Print 2: Rocked 9 s")
+  expect captions(second) == ["Brushed 4 s"] and notices(second) == ""
+}
+
+test "a print can be taken down to make room in a browser that's full" {
+  tab = open_with_three_prints()
+  tab.set_storage_full(true)
+  agree_to_take_down(tab, "Print 3: Brushed 4 s")
+  reload(tab)
+  expect captions(tab) == ["Rocked 9 s", "Still 8 s"]
+}
+
 fn start_a_print(tab: BrowserTab, developing: Duration) {
   tab.press("n")
   tab.press("d")
