@@ -92,7 +92,7 @@ h1 { margin: 0.6rem 0 0; font-size: 1.6rem; font-weight: 500; line-height: 1.1; 
 dialog.enlargement { width: min(94vw, 105vh); max-width: none; padding: 1rem; }
 .enlargement canvas { display: block; width: 100%; height: auto; }
 .enlargement footer { display: flex; flex-wrap: wrap; align-items: center; gap: 0.5rem; margin: 0.75rem 0 0; }
-.enlargement footer p { flex: 1 1 12rem; margin: 0; }
+.enlargement footer p { flex: 1; margin: 0; }
 
 /* Where there's no room beside a tool's icon, its name goes under it. A finger gets no tooltip. */
 @media (max-width: 960px) {
@@ -114,6 +114,7 @@ dialog.enlargement { width: min(94vw, 105vh); max-width: none; padding: 1rem; }
   .steps { grid-template-columns: repeat(4, 1fr); }
   .steps .control { flex-direction: column; gap: 0; height: auto; padding: 0.3rem 0; }
   .prints { grid-template-columns: repeat(3, 1fr); }
+  .enlargement footer p { flex-basis: 100%; }
 }
 
 /* A phone or a short window scrolls the whole side panel, or the prints would get no room. */
