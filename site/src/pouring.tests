@@ -1,6 +1,8 @@
 // A flood of stop bath has to finish the print, however the tray is being treated. These tests use
 // the whole tray, since it's the far corners that might be missed.
+import crc { crc32 }
 import ./cell { capacity }
+import ./picture
 import ./tally { Tally }
 import ./world { World }
 
@@ -24,14 +26,17 @@ fn World.pour_jug(edit self) {
 }
 
 // Floods it, and counts five times a second, as the page does.
-fn World.expect_to_finish(edit self) {
+fn World.finish(edit self) {
   @obey(:flood(:stop_bath))
   for _ in 0..9 * 5 {
     @run(12)
     @obey(:counted(0, @count()))
     if @stage is :finished { break }
   }
+}
 
+fn World.expect_to_finish(edit self) {
+  @finish()
   expect @stage is :finished and @flood is none
   expect every y in 20..196 {
     every x in 24..264 { @basin.tray.grid.at(x, y).is_stopped }
@@ -96,4 +101,33 @@ test "a flood of stop bath finishes a tray that's full to the brim" {
   expect world.count().fresh > columns * rows * capacity * 9 / 10
   expect world.basin.tray.grid.cells.items().count(each => each.bath.fresh == capacity) > 100
   world.expect_to_finish()
+}
+
+// ## The same handling gives the same print
+//
+// Learners compare new prints with stored ones, so only change these checksums on purpose.
+
+fn World.print_checksum(self) -> u32 {
+  var bytes = List<u8>()
+  for pixel in picture.print(@sheet, @basin.tray.grid).items() { bytes.put_le32(pixel) }
+  crc32(0, bytes)
+}
+
+test "a print that's stopped after five still seconds has the pixels that it always had" {
+  set_time_limit(15m)
+  var world = exposed()
+  world.pour_jug()
+  world.run(150)
+  world.finish()
+  expect world.stage is :finished and world.print_checksum() == 1_132_738_529
+}
+
+test "a print that's rocked while it's stopped has the pixels that it always had" {
+  set_time_limit(15m)
+  var world = exposed()
+  world.obey(:keep_rocking(true))
+  world.pour_jug()
+  world.run(150)
+  world.finish()
+  expect world.stage is :finished and world.print_checksum() == 2_544_595_687
 }
