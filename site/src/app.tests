@@ -1,8 +1,8 @@
 import test_tabs { BrowserTab, TestColor, css, becomes_true, open_blank_tab, wait }
 import ./hand { Tool }
 import ./helpers {
-  advice, color, drag, expose, figure, in_window, is_paper, look, open_darkroom, open_demonstration,
-  overview, shade, units,
+  advice, color, drag, expose, figure, in_window, is_paper, is_within, look, open_darkroom,
+  open_demonstration, overview, shade, units,
 }
 
 with test_tabs
@@ -303,15 +303,6 @@ test "all that lies on the paper outlasts the loss of the GPU, time after time" 
     expect overview(tab) == before
     expect tab.has_text(css("body"), "The browser reset its graphics")
   }
-}
-
-// Whether all of one element is within another.
-fn is_within(tab: BrowserTab, inner: Str, outer: Str) -> Bool {
-  (a, b) = (tab.bounding_box(css(inner)), tab.bounding_box(css(outer)))
-  a.x > b.x - 1.0
-    and a.y > b.y - 1.0
-    and a.x + a.width < b.x + b.width + 1.0
-    and a.y + a.height < b.y + b.height + 1.0
 }
 
 test "the tray, the tools and the drying line can be reached in a window of any size" {

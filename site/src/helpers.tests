@@ -90,3 +90,12 @@ pub fn saved(tab: BrowserTab, label: Str) -> List<u8> {
   tab.click("Close")
   tab.downloads()[count].body
 }
+
+// Whether all of one element is within another.
+pub fn is_within(tab: BrowserTab, inner: Str, outer: Str) -> Bool {
+  (a, b) = (tab.bounding_box(css(inner)), tab.bounding_box(css(outer)))
+  a.x > b.x - 1.0
+    and a.y > b.y - 1.0
+    and a.x + a.width < b.x + b.width + 1.0
+    and a.y + a.height < b.y + b.height + 1.0
+}

@@ -1,6 +1,6 @@
 import codec
-import test_tabs { BrowserTab, becomes_true, css, open_tab, wait }
-import ./helpers { captions, open_darkroom, open_demonstration, reload }
+import test_tabs { BoundingBox, BrowserTab, becomes_true, css, open_blank_tab, open_tab, wait }
+import ./helpers { captions, is_within, open_darkroom, open_demonstration, reload }
 
 with test_tabs
 
@@ -139,4 +139,129 @@ test "a print is the newest after a reload, even if the clock has been set back"
   expect hangs(tab, 2)
   reload(tab)
   expect captions(tab) == ["Hardly developed", "Still 8 s"] and tab.browser_messages().is_empty()
+}
+
+// ## Seeing every print
+
+const long_caption = "Still 12 s · Rocked 10 s · Brushed 10 s"
+
+// The oldest comes first in `texts`.
+fn open_with_prints(texts: [Text], width: Int, height: Int) -> BrowserTab {
+  tab = open_tab("/")
+  tab.resize(width, height)
+  for k, caption in texts { store(tab, k + 1, caption) }
+  reload(tab)
+  expect captions(tab) == texts.reversed()
+  tab
+}
+
+fn short_captions(count: Int) -> List<Text> { List.filled_by(count, k => "Still {k + 1} s") }
+
+// The newest is at place 1.
+fn print_at(place: Int) -> Text { ".print:nth-child({place})" }
+
+// No picture or caption lies over another.
+fn are_apart(tab: BrowserTab) -> Bool {
+  boxes = tab.bounding_boxes(css(".print canvas, .print small"))
+  every later in 0..boxes.size {
+    every earlier in 0..later { not boxes[earlier].overlaps(boxes[later]) }
+  }
+}
+
+// Nothing that holds this part of the line cuts any of it off.
+fn shows(tab: BrowserTab, part: Str) -> Bool {
+  [".prints", "aside", "main"].all(holder => is_within(tab, part, holder))
+}
+
+fn shows_whole(tab: BrowserTab, print: Str) -> Bool {
+  shows(tab, "{print} canvas") and shows(tab, "{print} small")
+}
+
+// Turns the wheel until this part of the line is at the top, unless it shows already. A small
+// window scrolls the whole panel, and a large one only the prints.
+fn wheel_to(tab: BrowserTab, part: Str) {
+  if shows(tab, part) { return }
+  holder = css(if is_within(tab, ".prints", "aside") { ".prints" } else { "aside" })
+  tab.scroll_by(holder, 0.0, tab.bounding_box(css(part)).y - tab.bounding_box(holder).y)
+}
+
+test "prints that don't all fit keep apart, and the wheel brings each into view" {
+  set_time_limit(5m)
+  (count, width, height) = each((7, 1280, 800), (5, 1000, 680), (9, 1920, 1080))
+  tab = open_with_prints(short_captions(count), width, height)
+  expect are_apart(tab)
+  for place in 1..=count {
+    wheel_to(tab, print_at(place))
+    expect shows_whole(tab, print_at(place))
+  }
+}
+
+// A scrollbar is no more than 17 pixels wide, which at least two prints share.
+fn is_as_large(picture: BoundingBox, alone: BoundingBox) -> Bool {
+  (picture.width - alone.width).abs() <= 8.5 and (picture.height - alone.height).abs() <= 6.5
+}
+
+test "thirty prints are as large as one, and the oldest can be enlarged without moving the tray" {
+  set_time_limit(5m)
+  alone = open_with_prints(short_captions(1), 1280, 800).bounding_box(css(".print canvas"))
+  tab = open_with_prints(short_captions(30), 1280, 800)
+  expect are_apart(tab)
+  expect tab.bounding_boxes(css(".print canvas")).all(picture => is_as_large(picture, alone))
+
+  tray = tab.bounding_boxes(css("#stage, #bench"))
+  expect not shows_whole(tab, print_at(30))
+  tab.scroll_by(css(".prints"), 0.0, 9000.0)
+  expect shows_whole(tab, print_at(30)) and tab.bounding_boxes(css("#stage, #bench")) == tray
+  tab.click(css(print_at(30)))
+  expect tab.texts(css(".enlargement footer p")) == ["Still 1 s"]
+}
+
+test "long captions show whole, and Tab brings each print into view" {
+  set_time_limit(5m)
+  texts = List.filled_by(12, k => if k % 2 == 0 { Text(long_caption) } else { "Still {k} s" })
+  tab = open_with_prints(texts, 1280, 800)
+  expect are_apart(tab) and not tab.overflows_horizontally(css(".prints, .print, .print small"))
+  tray = tab.bounding_box(css("#stage"))
+  tab.focus(css("[role=switch]"))
+  for place in 1..=12 {
+    tab.press("tab")
+    expect tab.is_focused(css(print_at(place))) and shows_whole(tab, print_at(place))
+  }
+
+  expect tab.bounding_box(css("#stage")) == tray
+}
+
+test "thirty prints, the tools and New sheet can all be reached as the window changes" {
+  set_time_limit(5m)
+  tab = open_with_prints(short_captions(30), 1280, 800)
+  for (width, height) in [(1280, 800), (390, 760), (760, 390), (1280, 800)] {
+    tab.resize(width, height)
+    expect are_apart(tab)
+    wheel_to(tab, print_at(30))
+    expect shows_whole(tab, print_at(30))
+    for end in ["first", "last"] { expect is_within(tab, ".group:{end}-child", "main") }
+    tab.scroll_by(css("aside"), 0.0, -9000.0)
+    expect is_within(tab, "[aria-label='New sheet']", "aside") and is_within(tab, "aside", "main")
+  }
+}
+
+test "a finger scrolls to the oldest print, without moving the tray" {
+  set_time_limit(5m)
+  (width, height) = each((1280, 800), (390, 760))
+  tab = open_blank_tab()
+  tab.add_touch_screen()
+  tab.resize(width, height)
+  tab.visit("/")
+  for k, caption in short_captions(12) { store(tab, k + 1, caption) }
+  reload(tab)
+  (tray, bottom) = (tab.bounding_box(css("#stage")), tab.bounding_box(css("aside")).height - 10.0)
+  expect not shows_whole(tab, print_at(12))
+  for _ in 0..4 {
+    tab.finger_down(css("aside"), 60.0, bottom)
+    tab.finger_move(css("aside"), 60.0, bottom - 280.0)
+    tab.finger_up()
+  }
+
+  expect are_apart(tab) and shows_whole(tab, print_at(12))
+  expect tab.bounding_box(css("#stage")) == tray
 }
