@@ -1,4 +1,5 @@
 import codec
+import random
 import test_tabs { BoundingBox, BrowserTab, becomes_true, css, open_blank_tab, open_tab, wait }
 import ./helpers { captions, is_within, open_darkroom, open_demonstration, reload }
 
@@ -264,4 +265,43 @@ test "a finger scrolls to the oldest print, without moving the tray" {
 
   expect are_apart(tab) and shows_whole(tab, print_at(12))
   expect tab.bounding_box(css("#stage")) == tray
+}
+
+// Windows of many shapes, with the ends of the range and both sides of where the layout changes.
+fn windows(edit rng: random.Rng) -> List<(Int, Int)> {
+  edges: List<(Int, Int)> = [
+    (320, 340), (560, 561), (561, 560), (600, 561), (1507, 561), (1476, 340),
+  ]
+  edges + List.filled_by(12, _ => (320 + rng.below(2241), 340 + rng.below(1101)))
+}
+
+test "any number of prints hang apart, at full size and within reach, in any window" {
+  set_time_limit(10m)
+  count = each(2, 4, 11, 41)
+  var rng = random.new(count)
+  texts = ["Still 8 s", "Hardly developed", long_caption, "Tutor: {long_caption}"]
+  tab = open_with_prints(List.filled_by(count, _ => texts[rng.below(texts.size)]), 1280, 800)
+  other = open_tab("/", browser: "other")
+  store(other, 1, "Still 8 s")
+  reload(other)
+
+  for (width, height) in windows(edit rng) {
+    for resized in [tab, other] { resized.resize(width, height) }
+    alone = other.bounding_box(css(".print canvas"))
+    expect tab.bounding_boxes(css(".print canvas")).all(picture => is_as_large(picture, alone))
+    expect are_apart(tab) and not tab.overflows_horizontally(css(".prints, .print, .print small"))
+
+    (tray, panel) = (tab.bounding_box(css("#stage")), tab.bounding_box(css("aside")))
+    for place in [count, 1 + rng.below(count), 1] {
+      print = print_at(place)
+      wheel_to(tab, print)
+
+      // In a window that's both narrow and short, the panel can be lower than one print.
+      expect shows_whole(tab, print) or panel.height < tab.bounding_box(css(print)).height
+      wheel_to(tab, "{print} small")
+      expect shows(tab, "{print} small")
+    }
+
+    expect tab.bounding_box(css("#stage")) == tray
+  }
 }
