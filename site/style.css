@@ -64,9 +64,9 @@ h1 { margin: 0.6rem 0 0; font-size: 1.6rem; font-weight: 500; line-height: 1.1; 
 .ledger dt { font-size: inherit; font-weight: 400; color: var(--dim); }
 .ledger dd { margin: 0; font-variant-numeric: tabular-nums; }
 
-/* Prints hang from a line, each by a wooden peg. */
+/* Prints hang from a line, each by a wooden peg. A row is as tall as its prints, where an auto one would shrink to a button's least height sooner than scroll. */
 
-.prints { display: grid; grid-template-columns: 1fr 1fr; align-content: start; min-height: 0; overflow: hidden auto; scrollbar-width: thin; }
+.prints { display: grid; grid-template-columns: 1fr 1fr; grid-auto-rows: max-content; align-content: start; min-height: 0; overflow: hidden auto; scrollbar-width: thin; }
 .prints > p { grid-column: 1 / -1; margin: 0.5rem 0; padding-top: 0.8rem; border-top: 1px solid #a08462; font: italic 0.95rem var(--font-heading); color: var(--dim); }
 
 .print { position: relative; display: block; padding: 1rem 0.4rem 0.4rem; color: var(--dim); text-align: center; align-self: start; }
