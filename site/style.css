@@ -75,11 +75,12 @@ h1 { margin: 0.6rem 0 0; font-size: 1.6rem; font-weight: 500; line-height: 1.1; 
 .print canvas { display: block; width: 100%; height: auto; box-shadow: 2px 4px 8px #000b; transform-origin: top; animation: swing 2.5s ease-out; }
 .print small { display: block; margin-top: 0.25rem; font-size: 0.72rem; line-height: 1.2; color: inherit; }
 
+/* A tilted print is drawn smaller and lower, so that its corners cover no caption or neighbor. */
 @keyframes swing {
-  0% { rotate: 12deg; opacity: 0; }
-  25% { rotate: -6deg; opacity: 1; }
-  50% { rotate: 3deg; }
-  75% { rotate: -1deg; }
+  0% { rotate: 12deg; scale: 0.76; translate: 0 11%; opacity: 0; }
+  25% { rotate: -6deg; scale: 0.86; translate: 0 6%; opacity: 1; }
+  50% { rotate: 3deg; scale: 0.92; translate: 0 3%; }
+  75% { rotate: -1deg; scale: 0.97; translate: 0 1%; }
 }
 
 @media (prefers-reduced-motion: reduce) {
