@@ -69,7 +69,7 @@ h1 { margin: 0.6rem 0 0; font-size: 1.6rem; font-weight: 500; line-height: 1.1; 
 .prints { display: grid; grid-template-columns: 1fr 1fr; grid-auto-rows: max-content; align-content: start; min-height: 0; overflow: hidden auto; scrollbar-width: thin; }
 .prints > p { grid-column: 1 / -1; margin: 0.5rem 0; padding-top: 0.8rem; border-top: 1px solid #a08462; font: italic 0.95rem var(--font-heading); color: var(--dim); }
 
-.print { position: relative; display: block; padding: 1rem 0.4rem 0.4rem; color: var(--dim); text-align: center; align-self: start; }
+.print { position: relative; display: block; padding: 1rem 0.4rem 0.4rem; color: var(--dim); text-align: center; align-self: start; outline-offset: -2px; }
 .print::before { content: ""; position: absolute; inset: 0.5rem 0 auto; border-top: 1px solid #a08462; }
 .print::after { content: ""; position: absolute; top: 0.1rem; left: calc(50% - 3px); width: 6px; height: 1.3rem; border-radius: 1px; background: #c9975a; box-shadow: 1px 1px 2px #000a; }
 .print canvas { display: block; width: 100%; height: auto; box-shadow: 2px 4px 8px #000b; transform-origin: top; animation: swing 2.5s ease-out; }
