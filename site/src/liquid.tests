@@ -1,9 +1,11 @@
 import graphics { Grid }
+import math { tau }
 import shading { gray }
 import test_tabs { BrowserTab, wait }
 import ./helpers { look, open_darkroom, shade }
 import ./layout { is_on_paper }
 import ./tally
+import ./tray { Stream }
 import ./world { World }
 
 const room_light: Lighting = Lighting { enlarger: 0, room: 1, dye: 0, pixel: 0.4 }
@@ -107,4 +109,59 @@ test "no mesh crawls over unexposed paper that's rocked after the stop bath" wit
     (weaves, rippled) = count_weaves_and_ripples(tab)
     expect weaves < 20 and rippled > 300
   }
+}
+
+// ## Any ripple at all
+
+const side = 40
+
+// A square of tray whose depth rises and falls by `height`. `waves` is how many there are to each
+// cell, across and down.
+fn with_ripple(depth: Int, height: Int, waves: Vec2) -> Basin {
+  var basin = Basin(side, side)
+  for at in 0..side * side {
+    (x, y) = (at % side, at / side)
+    rise = F32(height) * sin(vec2(F32(x), F32(y)).dot(waves) * tau + 1)
+    amount = i32(depth + rise.to_int_clamped(-height, height))
+    basin.pour(Stream { chemical: :stop_bath, x: i32(x), y: i32(y), radius: 1, amount })
+  }
+
+  basin
+}
+
+// The most that such a ripple changes the look of level liquid, away from the walls.
+fn effect_of(depth: Int, height: Int, waves: Vec2) -> F32 {
+  level = seen_through(with_ripple(depth, 0, waves), 0)
+  seen = seen_through(with_ripple(depth, height, waves), 0)
+  var most: F32 = 0
+  for y in 8..side - 8 {
+    for x in 8..side - 8 { most = max(most, (seen.at(x, y) - level.at(x, y)).abs()) }
+  }
+
+  most
+}
+
+type Depth = Int where 20_000 <= it <= 900_000
+type Height = Int where 0 <= it <= 20_000
+
+// Waves to each hundred cells. A fine ripple is no more than two and a half cells long.
+type Fine = Int where 40 <= it <= 60
+type Any = Int where 0 <= it <= 100
+
+test "no fine ripple shows, whatever made it and whichever way it runs" (
+  depth: Depth,
+  height: Height,
+  fine: Fine,
+  other: Any,
+  is_fine_across: Bool,
+) {
+  set_time_limit(5m)
+  waves = if is_fine_across { vec2(F32(fine), F32(other)) } else { vec2(F32(other), F32(fine)) }
+  expect effect_of(depth, height, waves / 100) < 0.002
+}
+
+test "a broad wave shows, though it's only a hundredth of the depth" {
+  length = F32(each(12, 24, 48))
+  way = shading.direction(F32(each(0..8)) * tau / 16)
+  expect effect_of(200_000, 2000, way / length) > 0.02
 }
