@@ -1,8 +1,9 @@
 // How the liquid looks. Its cells are first copied to small textures, which a shader reads
 // smoothly.
-import graphics { Frame, Texture }
+import graphics { Frame, Grid, Texture }
 import shading { Rgb, Rgba, Vec2, noise, rgb, rgba, sin, smoothstep, transparent, vec2 }
 import ./basin { Basin }
+import ./cell { Cell }
 import ./currents { depth_at }
 import ./layout { box_distance, center_of_cell, columns, rows, tray_size }
 import ./lighting { Lighting }
@@ -11,32 +12,51 @@ import ./lighting { Lighting }
 pub data Surface { depth: F32, slope: Vec2, bulge: F32 }
 
 pub fn render_surface(edit frame: Frame, basin: Basin, time: F32) -> Texture {
+  depths = smooth_depths(basin.tray.grid)
   frame.render_to_texture(columns, rows, transparent, (edit pass) => {
-    pass.fill_with_alpha(:replace, pixel => surface_texel(basin, pixel.column(), pixel.row(), time))
+    pass.fill_with_alpha(:replace, pixel => {
+      surface_texel(depths, basin.currents.velocities, pixel.column(), pixel.row(), time)
+    })
   })
 }
 
-fn surface_texel(basin: Basin, x: Int, y: Int, time: F32) -> Rgba {
-  depth = depth_at(basin.tray.grid, x, y)
-  choppiness =
-    smoothstep(0.01, 0.16, basin.currents.velocities.at(x, y).length()) * min(depth, 1) * 0.026
-  here = height_at(basin, x, y, choppiness, time)
+// Depths jitter from cell to cell, most of all where stop bath flows fast, and that would look like
+// a mesh. Calming the liquid itself would change the prints, so it's only smoothed for the eye.
+fn smooth_depths(cells: Grid<Cell>) -> Grid<F32> {
+  var across = Grid.filled(cells.width, cells.height, F32(0))
+  across.update((x, y, edit depth) => { depth = blur(offset => depth_at(cells, x + offset, y)) })
+  var smooth = Grid.filled(cells.width, cells.height, F32(0))
+  smooth.update((x, y, edit depth) => { depth = blur(offset => across.at(x, y + offset)) })
+  smooth
+}
 
-  // Looking two cells away leaves out the jitter between neighbors.
-  left = height_at(basin, x - 2, y, choppiness, time)
-  right = height_at(basin, x + 2, y, choppiness, time)
-  above = height_at(basin, x, y - 2, choppiness, time)
-  below = height_at(basin, x, y + 2, choppiness, time)
+// These weights cancel a ripple that's two cells long, and leave most of one that's twenty.
+const bell: [F32; 9] = [1, 8, 28, 56, 70, 56, 28, 8, 1]
+
+inline fn blur(value_at: fn(Int) -> F32) -> F32 {
+  var sum: F32 = 0
+  for k in 0..9 { sum += value_at(k - 4) * bell[k] }
+  sum / 256
+}
+
+fn surface_texel(depths: Grid<F32>, velocities: Grid<Vec2>, x: Int, y: Int, time: F32) -> Rgba {
+  depth = depths.at(x, y)
+  choppiness = smoothstep(0.01, 0.16, velocities.at(x, y).length()) * min(depth, 1) * 0.026
+  here = height_at(depths, x, y, choppiness, time)
+  left = height_at(depths, x - 2, y, choppiness, time)
+  right = height_at(depths, x + 2, y, choppiness, time)
+  above = height_at(depths, x, y - 2, choppiness, time)
+  below = height_at(depths, x, y + 2, choppiness, time)
   around = (left + right + above + below) / 4
 
   // The mound under a jug is far too steep to draw as it is.
   relief = 1 / max(depth, 1).powi(2)
   slope = vec2(right - left, below - above) / 4 * relief
-  rgba(depth * 0.2 + around * 0.8, slope.x, slope.y, (here - around) * relief)
+  rgba(here, slope.x, slope.y, (here - around) * relief)
 }
 
-fn height_at(basin: Basin, x: Int, y: Int, choppiness: F32, time: F32) -> F32 {
-  depth_at(basin.tray.grid, x, y) + ripples(center_of_cell(x, y), time) * choppiness
+fn height_at(depths: Grid<F32>, x: Int, y: Int, choppiness: F32, time: F32) -> F32 {
+  depths.at(x, y) + ripples(center_of_cell(x, y), time) * choppiness
 }
 
 // Moving liquid is ruffled by ripples that are too small to simulate. They're only for the eye.

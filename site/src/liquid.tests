@@ -12,9 +12,10 @@ const room_light: Lighting = Lighting { enlarger: 0, room: 1, dye: 0, pixel: 0.4
 
 // How bright an even gray floor looks through the liquid, at each cell.
 fn seen_through(basin: Basin, time: F32) -> Grid<F32> {
+  depths = smooth_depths(basin.tray.grid)
   var seen = Grid.filled(basin.tray.grid.width, basin.tray.grid.height, F32(0))
   seen.update((x, y, edit brightness) => {
-    texel = surface_texel(basin, x, y, time)
+    texel = surface_texel(depths, basin.currents.velocities, x, y, time)
     surface = Surface { depth: texel.r, slope: texel.gb(), bulge: texel.a }
     brightness = surface.over(gray(0.8), center_of_cell(x, y), room_light).g
   })
