@@ -41,7 +41,8 @@ pub fn Status.advice(self) -> Str {
       "Arrange leaves and keys on the paper, or draw a shape. Then expose it."
     :dry => "The picture is there, but hidden. Flood it with developer, or paint some on."
     :finished => "The stop bath has reached everywhere, and nothing can change this print now."
-    :wet if @flooding == :stop_bath => "Wherever the stop bath reaches, the picture is frozen."
+    :wet if @flooding == :stop_bath =>
+      "Wherever the stop bath reaches, the picture is frozen. The rest goes on darkening."
     :wet if @shows_dye =>
       "This is the liquid that touches the paper: teal is fresh, and pink is spent."
     :wet if @tool is :dropper => "Each drop of stop bath freezes a patch, while the rest goes on."
