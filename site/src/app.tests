@@ -86,7 +86,8 @@ test "a still tray draws a halo around a key, and stop bath keeps it" {
   wait(700ms)
   look(tab)
   expect is_neutral(color(tab, 128.0, 135.0)) and not is_neutral(color(tab, 261.0, 30.0))
-  expect advice(tab) == "Wherever the stop bath reaches, the picture is frozen. The rest goes on darkening."
+  expect advice(tab)
+    == "Wherever the stop bath reaches, the picture is frozen. The rest goes on darkening."
 
   expect becomes_true(8s, () => figure(tab, "Stopped") == "100%")
   frozen = units(tab, "Darkened silver")

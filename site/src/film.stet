@@ -8,8 +8,13 @@ import ./lighting { Lighting }
 import ./tray { Tray }
 
 const frost: Rgb = rgb(0.62, 0.72, 0.82)
-const fresh_dye: Rgb = rgb(0.03, 0.62, 0.6)
-const spent_dye: Rgb = rgb(0.85, 0.05, 0.38)
+
+// The dye shades from each of these to the next.
+table Dye      | share_fresh: F32 | color: Rgb {
+  fresh        | 1                | rgb(0.03, 0.62, 0.6)
+  nearly_spent | 0.1              | rgb(0.06, 0.17, 0.9)
+  spent        | 0                | rgb(0.85, 0.05, 0.38)
+}
 
 // Each of these runs from 0.0 to about 1.0.
 pub data Film { fresh: F32, spent: F32, stopped: F32 }
@@ -49,5 +54,12 @@ pub fn Film.light(self, color: Rgb, place: Vec2, lighting: Lighting) -> Rgb {
 
 // The picture still shows faintly through the dye.
 fn Film.dyed(self, color: Rgb) -> Rgb {
-  fresh_dye.mix(spent_dye, @spent / max(@fresh + @spent, 0.001)) * (0.3 + color.g * 0.8)
+  share = @fresh / max(@fresh + @spent, 0.001)
+  middle = Dye.nearly_spent
+  end: Dye = if share > middle.share_fresh { :fresh } else { :spent }
+
+  // Halos come from the last of the fresh developer, and square roots give that more of the colors.
+  from = middle.share_fresh.sqrt()
+  along = (share.sqrt() - from) / (end.share_fresh.sqrt() - from)
+  middle.color.mix(end.color, along) * (0.3 + color.g * 0.8)
 }

@@ -1,4 +1,5 @@
 // What the page tests share.
+import math
 import test_tabs { BrowserTab, TestColor, becomes_true, css, open_blank_tab, wait }
 
 // The tests' GPU is drawn in software, so they only draw when they're about to look.
@@ -98,4 +99,9 @@ pub fn is_within(tab: BrowserTab, inner: Str, outer: Str) -> Bool {
     and a.y > b.y - 1.0
     and a.x + a.width < b.x + b.width + 1.0
     and a.y + a.height < b.y + b.height + 1.0
+}
+
+// In degrees around the color wheel, where teal is 180, blue is 240 and pink is 330.
+pub fn hue(red: F64, green: F64, blue: F64) -> F64 {
+  180.0 + ((blue - green) * 3.0.sqrt()).atan2(green + blue - red * 2.0) * 360.0 / math.tau
 }
