@@ -20,6 +20,11 @@ html, body { height: 100%; overflow: hidden; background: #0d0504; }
 #stage svg { position: absolute; inset: 0; width: 100%; height: 100%; fill: none; stroke: white; filter: drop-shadow(0 0 1px black) drop-shadow(0 0 1px black); }
 #stage p { position: absolute; inset: auto 0 0; width: fit-content; margin: 0 auto; padding: 0.1rem 0.6rem; border-radius: 0.4rem; font-size: 0.82rem; background: var(--panel); }
 
+/* The dye's key lies on the tray's far rim, so nothing moves to make room for it. */
+.dye-key { grid-area: stage; position: relative; place-self: start center; display: flex; gap: 0.7rem; margin: 0.3rem 0 0; padding: 0.1rem 0.6rem; border-radius: 0.4rem; font-size: 0.78rem; white-space: nowrap; background: var(--panel); pointer-events: none; }
+.dye-key li { display: flex; align-items: center; gap: 0.3rem; margin: 0; }
+.dye-key span { width: 0.75rem; height: 0.75rem; border-radius: 0.2rem; }
+
 main {
   position: fixed;
   inset: 0;

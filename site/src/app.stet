@@ -7,6 +7,7 @@ import ./album
 import ./controls { Steps, Toolbar }
 import ./darkroom { place_of }
 import ./device
+import ./film { Dye }
 import ./keyboard { Stage }
 import ./ledger { Ledger }
 import ./line { Line }
@@ -57,6 +58,9 @@ view Page() {
       <DryingLine/>
     </aside>
     <Stage/>
+
+    // Dye stays on for the next sheet, but has no liquid to color, or switch, until that's wet.
+    if darkroom.status.shows_dye and darkroom.status.stage is not :dry { <DyeKey/> }
     <Toolbar/>
     <tooltips.Tooltips/>
     <dialog.ConfirmDialog/>
@@ -75,4 +79,16 @@ view Demonstration() {
     <span>"Demonstration"</span>
     if darkroom.is_demonstrating { <small>"Touch anything to take over."</small> }
   </label>
+}
+
+view DyeKey() {
+  <ul class="dye-key" aria-label="The dye's colors">
+    for dye in Dye.all {
+      color = dye.color.to_srgb() * 255
+      <li>
+        <span style.background-color="rgb({color.r.round()} {color.g.round()} {color.b.round()})"></span>
+        {dye.label}
+      </li>
+    }
+  </ul>
 }

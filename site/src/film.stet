@@ -10,10 +10,10 @@ import ./tray { Tray }
 const frost: Rgb = rgb(0.62, 0.72, 0.82)
 
 // The dye shades from each of these to the next.
-table Dye      | share_fresh: F32 | color: Rgb {
-  fresh        | 1                | rgb(0.03, 0.62, 0.6)
-  nearly_spent | 0.1              | rgb(0.06, 0.17, 0.9)
-  spent        | 0                | rgb(0.85, 0.05, 0.38)
+pub table Dye  | label: Str     | share_fresh: F32 | color: Rgb {
+  fresh        | "Fresh"        | 1                | rgb(0.03, 0.62, 0.6)
+  nearly_spent | "Nearly spent" | 0.1              | rgb(0.06, 0.17, 0.9)
+  spent        | "Wholly spent" | 0                | rgb(0.85, 0.05, 0.38)
 }
 
 // Each of these runs from 0.0 to about 1.0.

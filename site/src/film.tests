@@ -1,6 +1,6 @@
 import shading { gray }
-import test_tabs { BrowserTab, wait }
-import ./helpers { color, expose, hue, look, open_darkroom }
+import test_tabs { BrowserTab, css, wait }
+import ./helpers { color, expose, hue, in_window, is_within, look, open_darkroom }
 
 // The hue on the screen of a film that holds `amount`, over paper of this brightness.
 fn hue_of(share_spent: F32, amount: F32, brightness: F32) -> F64 {
@@ -45,4 +45,37 @@ test "the dye shows the fresher liquid over a leaf, after 16 still seconds" with
   )
   expect hues[0] < 240.0 and hues[4] > 315.0
   expect every k in 1..hues.size { hues[k - 1] + 5.0 < hues[k] }
+}
+
+test "the dye's key shows while it's on, clear of the paper, in a window or on a phone"
+    with test_tabs {
+  set_time_limit(10m)
+  tab = open_darkroom()
+  tab.click("Develop")
+  wait(100ms)
+  for (width, height) in [(1280, 800), (390, 760), (320, 568), (760, 390)] {
+    tab.resize(width, height)
+    tray = tab.bounding_box(css("#stage"))
+    expect tab.count(css(".dye-key")) == 0
+    tab.press("v")
+    wait(40ms)
+    expect tab.texts(css(".dye-key li")) == ["Fresh", "Nearly spent", "Wholly spent"]
+    expect is_within(tab, ".dye-key", "#stage") and tab.bounding_box(css("#stage")) == tray
+    key = tab.bounding_box(css(".dye-key"))
+    expect key.y + key.height < in_window(tab, 144.0, 20.0).1
+    tab.press("v")
+    wait(40ms)
+  }
+
+  tab.press("v")
+  wait(40ms)
+  for k, color in ["48, 206, 203", "69, 115, 243", "237, 63, 166"] {
+    swatch = css(".dye-key li:nth-child({k + 1}) span")
+    expect tab.attribute(swatch, "style") == "background-color: rgb({color});"
+  }
+
+  // Dry paper has no dye on it.
+  tab.press("n")
+  wait(40ms)
+  expect tab.count(css(".dye-key")) == 0
 }
