@@ -53,19 +53,21 @@ test "New sheet only takes a developing print with a yes, and takes an unexposed
   darkened = units(tab, "Darkened silver")
   wait(500ms)
   expect units(tab, "Darkened silver") > darkened > 0 and figure(tab, "Stopped") == "0%"
+  expect figure(tab, "Developed").ends_with("%")
 
   tab.press("n")
   tab.click("Start a new sheet")
-  expect is_dry(tab) and tab.count(css(".print")) == 0
+  expect is_dry(tab) and tab.count(css(".print")) == 0 and figure(tab, "Developed") == "–"
 
   tab.click("Develop")
   wait(1s)
-  expect not is_dry(tab)
+  expect not is_dry(tab) and figure(tab, "Developed") == "–"
   tab.press("n")
   expect not is_asking(tab) and is_dry(tab)
 
   // Nor does it ask about paper that has had light but is still dry.
   expose(tab)
+  expect figure(tab, "Developed") == "–"
   tab.press("n")
   expect not is_asking(tab) and is_dry(tab)
 }

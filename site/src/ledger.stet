@@ -1,5 +1,6 @@
 // The figures beside the tray.
 import ./darkroom
+import ./readings { percent_or_dash }
 
 pub view Ledger() {
   live status = darkroom.status
@@ -13,6 +14,7 @@ pub view Ledger() {
     <Entry label="Fresh developer" figure={@status.tally.fresh.with_commas()}/>
     <Entry label="Spent developer" figure={@status.tally.spent.with_commas()}/>
     <Entry label="Darkened silver" figure={@status.tally.silver.with_commas()}/>
+    <Entry label="Developed" figure={percent_or_dash(@status.tally.percent_developed())}/>
     <Entry label="Stopped" figure="{@status.tally.percent_stopped()}%"/>
   </dl>
 }

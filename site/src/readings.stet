@@ -20,6 +20,8 @@ pub fn percent_of(part: Int, whole: Int) -> Int? {
   if whole <= 0 { none } else { (part * 200 + whole) / (whole * 2) }
 }
 
+pub fn percent_or_dash(percent: Int?) -> Text { percent.map(it => "{it}%") else "–" }
+
 spec fn is_nearest(percent: Int, part: Int, whole: Int) -> Bool {
   -whole <= 2 * (part * 100 - percent * whole) < whole
 }

@@ -4,13 +4,21 @@ import gpu
 import graphics { Grid }
 import ./cell { Cell, film_volume }
 import ./layout { columns, is_on_paper, rows }
+import ./readings { percent_of }
 
 part tally_proof
 
 // The GPU adds up each row, which fits in 32 bits, and the page adds up the rows.
 // `stopped` counts cells of the paper.
-pub data RowTally { fresh: i32 = 0, spent: i32 = 0, silver: i32 = 0, stopped: i32 = 0 }
-pub data Tally { fresh: Int = 0, spent: Int = 0, silver: Int = 0, stopped: Int = 0 }
+pub data RowTally {
+  fresh: i32 = 0,
+  spent: i32 = 0,
+  silver: i32 = 0,
+  light: i32 = 0,
+  stopped: i32 = 0,
+}
+
+pub data Tally { fresh: Int = 0, spent: Int = 0, silver: Int = 0, light: Int = 0, stopped: Int = 0 }
 
 pub fn count_rows(cells: Grid<Cell>) -> gpu.Buffer<RowTally> {
   claim is_count_of(result.items(), cells)
@@ -29,6 +37,7 @@ inline fn count_row(cells: Grid<Cell>, y: Int) -> RowTally {
     row.fresh += cell.fresh()
     row.spent += cell.spent()
     row.silver += cell.silver
+    row.light += cell.exposure
     if cell.is_stopped and is_on_paper(x, y) { row.stopped += 1 }
   }
 
@@ -44,6 +53,7 @@ spec fn counts_row(row: RowTally, cells: Grid<Cell>, y: Int, width: Size) -> Boo
   row.fresh == range_list(0, width).sum(x => cells.at(x, y).fresh())
     and row.spent == range_list(0, width).sum(x => cells.at(x, y).spent())
     and row.silver == range_list(0, width).sum(x => cells.at(x, y).silver)
+    and row.light == range_list(0, width).sum(x => cells.at(x, y).exposure)
     and row.stopped == stopped_in_row(cells, y, width)
 }
 
@@ -71,6 +81,7 @@ pub fn add_up(counted: [RowTally]) -> Tally {
     fresh: counted.sum(row => row.fresh),
     spent: counted.sum(row => row.spent),
     silver: counted.sum(row => row.silver),
+    light: counted.sum(row => row.light),
     stopped: counted.sum(row => row.stopped),
   }
 }
@@ -79,6 +90,9 @@ pub fn add_up(counted: [RowTally]) -> Tally {
 pub fn Tally.percent_stopped(self) -> Int {
   @stopped * 100 / (layout.paper_columns * layout.paper_rows)
 }
+
+// No light reaches the floor beside the paper, so this is the sheet's own figure.
+pub fn Tally.percent_developed(self) -> Int? { percent_of(@silver, @light) }
 
 // Whether there's enough developer to cover the paper well.
 pub fn Tally.is_flooded(self) -> Bool { @fresh + @spent > columns * rows * film_volume * 4 }

@@ -11,8 +11,12 @@ test "a tray that's full to the brim is counted exactly" {
   each.develop(0, 0)
 
   // That one step darkened 6 units in each of 62,208 cells.
-  expect tally_of(each) == Tally { fresh: 62_208 * 1_016_378, spent: 373_248, silver: 373_248 }
+  expect tally_of(each)
+    == Tally { fresh: 62_208 * 1_016_378, spent: 373_248, silver: 373_248, light: 62_208 * 50_000 }
 }
+
+expect Tally { silver: 101, light: 200 }.percent_developed() == 51
+expect Tally { fresh: 1000 }.percent_developed() is none
 
 test "only the paper's cells count toward stopping, and one that's missed isn't rounded away" {
   var each = Cell()
