@@ -79,6 +79,7 @@ h1 { margin: 0.6rem 0 0; font-size: 1.6rem; font-weight: 500; line-height: 1.1; 
 .print::after { content: ""; position: absolute; top: 0.1rem; left: calc(50% - 3px); width: 6px; height: 1.3rem; border-radius: 1px; background: #c9975a; box-shadow: 1px 1px 2px #000a; }
 .print canvas { display: block; width: 100%; height: auto; box-shadow: 2px 4px 8px #000b; transform-origin: top; animation: swing 2.5s ease-out; }
 .print small { display: block; margin-top: 0.25rem; font-size: 0.72rem; line-height: 1.2; color: inherit; }
+.print .exposure { margin-top: 0.05rem; font-style: italic; opacity: 0.85; }
 
 /* A tilted print is drawn smaller and lower, so that its corners cover no caption or neighbor. */
 @keyframes swing {
@@ -124,7 +125,7 @@ dialog.enlargement { width: min(94vw, 105vh); max-width: none; padding: 1rem; }
 }
 
 /* A phone or a short window scrolls the whole side panel, or the prints would get no room. */
-@media (max-aspect-ratio: 1), (max-height: 560px) {
+@media (max-aspect-ratio: 1), (max-height: 600px) {
   aside { overflow-y: auto; }
   .prints { flex: none; }
 }

@@ -103,7 +103,7 @@ test "a still tray draws a halo around a key, and stop bath keeps it" {
   wait(1s)
   look(tab)
   expect is_paper(color(tab, 200.0, 105.0)) and figure(tab, "Darkened silver") == "0"
-  expect tab.texts(css(".print")) == ["Still 13 s"]
+  expect tab.texts(css(".print")) == ["Still 13 s Exposure 100%"]
   expect printed(tab, 52.0, 152.0) > 220
     and printed(tab, 40.0, 148.0) < printed(tab, 200.0, 105.0) - 25
 

@@ -13,7 +13,8 @@ import ./drawing
 import ./layout { Area }
 import ./line { Maker }
 import ./picture
-import ./prints
+import ./prints { Finished }
+import ./readings
 import ./status { Status }
 import ./tally { RowTally }
 import ./tutor { Tutor }
@@ -199,12 +200,18 @@ fn pass_on(edit world: World, order: Order, maker: Maker) {
 
   was_wet = world.stage is :wet
   world.obey(order.command)
-  if was_wet and world.stage is :finished {
-    prints.collect(
-      picture.print(world.sheet, world.basin.tray.grid),
-      maker,
-      world.handling.summary(),
-    )
+  if was_wet and world.stage is :finished { prints.collect(finished_sheet(world), maker) }
+}
+
+fn finished_sheet(world: World) -> Finished {
+  claim readings.is_paper_in(result.paper.items(), world.basin.tray.grid)
+  claim result.exposure == world.enlarger.percent()
+
+  Finished {
+    pixels: picture.print(world.sheet, world.basin.tray.grid),
+    paper: readings.paper_in(world.basin.tray.grid),
+    exposure: world.enlarger.percent(),
+    treatment: world.handling.summary(),
   }
 }
 

@@ -1,8 +1,10 @@
 // A print as it's stored.
 import bytes { Bytes }
 import crc { crc32 }
+import ./readings { Readings }
 
-pub data Entry { caption: Text, png: List<u8> }
+// The first prints were stored without readings.
+pub data Entry { caption: Text, png: List<u8>, readings: Readings? = none }
 Entry is Bytes { is_saved = true }
 
 // A checksum goes first, since a browser will draw what it can of a damaged picture.

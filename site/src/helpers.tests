@@ -75,7 +75,9 @@ pub fn overview(tab: BrowserTab) -> List<TestColor> {
   List.filled_by(70, k => color(tab, F64(40 + k % 10 * 23), F64(39 + k / 10 * 23)))
 }
 
-pub fn captions(tab: BrowserTab) -> List<Text> { tab.texts(css(".print")) }
+pub fn captions(tab: BrowserTab) -> List<Text> { tab.texts(css(".print .caption")) }
+pub fn exposures(tab: BrowserTab) -> List<Text> { tab.texts(css(".print .exposure")) }
+pub fn notices(tab: BrowserTab) -> Text { tab.texts(css(".toast")).join(" ").replace(" ×", "") }
 
 pub fn reload(tab: BrowserTab) {
   tab.reload()

@@ -7,15 +7,17 @@ import extra/zoomable { Zoomable }
 import widgets/dialog { Dialog }
 import widgets/toasts
 import ./album
+import ./cell { Cell }
 import ./device
 import ./entry { Entry }
 import ./line { Line, Maker }
 import ./picture { print_height, print_width }
+import ./readings { Readings }
 
 // The picture is kept off the GPU, so it outlasts the loss of one. It's a PNG, since the person's
 // prints pile up, and each one's pixels would take 4 MB. `key` is its place in the album, which the
 // tutor's prints don't have.
-data Picture { png: File, key: Text? }
+data Picture { png: File, readings: Frozen<Readings>?, key: Text? }
 type Print = line.Print<Picture>
 
 var drying = Line<Picture>()
@@ -25,8 +27,12 @@ var has_read_album = false
 // How many of the person's prints are finished, and still on their way into the album.
 var in_transit = 0
 
-fn picture_of(png: [u8], key: Text?) -> Picture {
-  Picture { png: Files.from_bytes("print.png", "image/png", png), key }
+fn picture_of(entry: Entry, key: Text?) -> Picture {
+  Picture {
+    png: Files.from_bytes("print.png", "image/png", entry.png),
+    readings: entry.readings.map(it => Frozen.of(it)),
+    key,
+  }
 }
 
 task hang_stored_prints {
@@ -34,7 +40,7 @@ task hang_stored_prints {
     var unreadable = 0
     for (key, file) in files {
       match await album.read(file) {
-        some(entry) => @drying.hang(:person, entry.caption, picture_of(entry.png, key))
+        some(entry) => @drying.hang(:person, entry.caption, picture_of(entry, key))
         none => unreadable += 1
       }
     }
@@ -55,15 +61,23 @@ task guard_transit {
   await router.ask_before_leaving("Your print hasn't been stored yet. Leave anyway?")
 }
 
-pub action collect(pixels: gpu.Buffer<u32>, maker: Maker, treatment: Text) {
+// A sheet as it was when it finished, which is still on the GPU. `exposure` is the ledger's figure.
+pub data Finished {
+  pixels: gpu.Buffer<u32>,
+  paper: gpu.Buffer<Cell>,
+  exposure: Int,
+  treatment: Text,
+}
+
+pub action collect(sheet: Finished, maker: Maker) {
   overlap if running
 
   if maker is :person { @in_transit += 1 }
-  await hang(pixels, maker, treatment)
+  await hang(sheet, maker)
   if maker is :person { @in_transit -= 1 }
 }
 
-fn hang(pixels: gpu.Buffer<u32>, maker: Maker, treatment: Str) {
+fn hang(sheet: Finished, maker: Maker) {
   // The person's print hangs and is stored, or else the page says so. The tutor's is never stored.
   claim if succeeds and maker is :person {
     (Line.hang called and Storage.set_file returned true) or toasts.show called
@@ -71,8 +85,7 @@ fn hang(pixels: gpu.Buffer<u32>, maker: Maker, treatment: Str) {
 
   claim if maker is :tutor { Storage.set_file never called }
 
-  drawn = if await device.read_back(pixels) is some(colors) { await png_of(colors) } else { none }
-  png = drawn else {
+  entry = await entry_of(sheet) else {
     if maker is :person {
       warn("The browser lost your print just as it finished, so it couldn't be kept.")
     }
@@ -83,15 +96,25 @@ fn hang(pixels: gpu.Buffer<u32>, maker: Maker, treatment: Str) {
   // The stored prints are older, so they hang first.
   await until @has_read_album
   if maker is :tutor {
-    @drying.hang(:tutor, "Tutor: {treatment}", picture_of(png, none))
+    @drying.hang(:tutor, "Tutor: {entry.caption}", picture_of(entry, none))
     return
   }
 
   key = album.new_key()
-  @drying.hang(:person, treatment, picture_of(png, key))
-  if not await album.keep(key, Entry { caption: treatment, png }) {
-    warn("The browser couldn't store “{treatment}”, so it won't be kept. Enlarge it and save it.")
+  @drying.hang(:person, entry.caption, picture_of(entry, key))
+  if not await album.keep(key, entry) {
+    warn(
+      "The browser couldn't store “{entry.caption}”, so it won't be kept. Enlarge it and save it."
+    )
   }
+}
+
+// This is none if either the picture or the cells are lost, so a new print always has both.
+fn entry_of(sheet: Finished) -> Entry? {
+  paper = try await device.read_back(sheet.paper)
+  colors = try await device.read_back(sheet.pixels)
+  png = try await png_of(colors)
+  Entry { caption: sheet.treatment, png, readings: Readings.of_paper(paper, sheet.exposure) }
 }
 
 fn png_of(colors: [u32]) -> List<u8>? {
@@ -145,6 +168,10 @@ action paint(canvas: HTMLCanvasElement, print: Print) {
   bitmap.close()
 }
 
+fn exposure_of(print: Print) -> Text {
+  print.picture.readings.map(it => "Exposure {it.exposure}%") else "Not measured"
+}
+
 pub view DryingLine() {
   <section class="prints" aria-label="Finished prints">
     if @drying.prints.is_empty() { <p>"Finished prints hang here to dry, side by side."</p> }
@@ -152,6 +179,7 @@ pub view DryingLine() {
       <button
         class="plain print"
         aria-label="Print {print.number}: {print.caption}"
+        aria-describedby="exposure-{print.number}"
         on.click={@enlarged = print}
       >
         <canvas
@@ -159,7 +187,8 @@ pub view DryingLine() {
           height={print_height / 3}
           on.mount={paint(element, print)}
         ></canvas>
-        <small>{print.caption}</small>
+        <small class="caption">{print.caption}</small>
+        <small class="exposure" id="exposure-{print.number}">{exposure_of(print)}</small>
       </button>
     }
   </section>

@@ -1,7 +1,9 @@
-import codec
 import random
 import test_tabs { BoundingBox, BrowserTab, becomes_true, css, open_blank_tab, open_tab, wait }
-import ./helpers { captions, is_within, open_darkroom, open_demonstration, reload }
+import ./helpers {
+  captions, exposures, is_within, notices, open_darkroom, open_demonstration, reload,
+}
+import ./samples { key_of, measured, old_file, store }
 
 with test_tabs
 
@@ -9,21 +11,9 @@ test "the tutor's print is marked as the tutor's, and doesn't outlast a reload" 
   set_time_limit(40m)
   tab = open_demonstration()
   expect becomes_true(40s, () => not captions(tab).is_empty())
-  expect captions(tab) == ["Tutor: Still 20 s"]
+  expect captions(tab) == ["Tutor: Still 20 s"] and exposures(tab) == ["Exposure 100%"]
   reload(tab)
   expect captions(tab).is_empty()
-}
-
-// One red pixel.
-const red_png =
-  "iVBORw0KGgoAAAANSUhEUgAAAAEAAAABCAIAAACQd1PeAAAADElEQVR4nGP4z8AAAAMBAQDJ/pLvAAAAAElFTkSuQmCC"
-
-// These keys are from the year 2100, as if the clock had been set back since.
-fn key_of(number: Int) -> Text { "prints/03bb2cc3-d800-7000-8000-{number.zero_pad(12)}" }
-
-fn store(tab: BrowserTab, number: Int, caption: Str) {
-  png = codec.from_base64(red_png) else panic("it's base64")
-  tab.store_file(key_of(number), Entry { caption, png }.packed())
 }
 
 fn open_with_three_prints() -> BrowserTab {
@@ -35,8 +25,6 @@ fn open_with_three_prints() -> BrowserTab {
   reload(tab)
   tab
 }
-
-fn notices(tab: BrowserTab) -> Text { tab.texts(css(".toast")).join(" ").replace(" ×", "") }
 
 test "stored prints hang in their order, even without a GPU" {
   tab = open_with_three_prints()
@@ -55,6 +43,33 @@ test "a stored print that can't be read is owned up to and left alone, and the o
     expect captions(tab) == ["Brushed 4 s", "Still 8 s"]
     expect notices(tab) == "1 stored print couldn't be read."
     expect tab.stored_file(key_of(2))?.body == damaged
+  }
+}
+
+test "the line shows each exposure, and a print from before there were readings still hangs" {
+  tab = open_tab("/")
+  tab.store_file(key_of(1), old_file())
+  for (number, exposure) in [(2, 25), (3, 300)] {
+    store(tab, number, "Rocked 14 s", readings: measured(exposure, (_, _) => (25, 24)))
+  }
+
+  reload(tab)
+  expect captions(tab) == ["Rocked 14 s", "Rocked 14 s", "Still 8 s"] and notices(tab) == ""
+  expect exposures(tab) == ["Exposure 300%", "Exposure 25%", "Not measured"]
+  expect tab.stored_file(key_of(1))?.body == old_file()
+}
+
+test "a print is unreadable if one byte of its readings is changed, and the others hang" {
+  tab = open_with_three_prints()
+  store(tab, 2, "Rocked 9 s", readings: measured(100, (_, _) => (77, 33)))
+  whole = tab.stored_file(key_of(2))?.body else panic("it was stored")
+  for percent in [u8(77), 33] {
+    var changed = copy whole
+    changed[whole.find_bytes([percent; 99]) else panic("it has readings")] -= 1
+    tab.store_file(key_of(2), changed)
+    reload(tab)
+    expect captions(tab) == ["Brushed 4 s", "Still 8 s"]
+    expect notices(tab) == "1 stored print couldn't be read."
   }
 }
 
@@ -140,6 +155,7 @@ test "a print is the newest after a reload, even if the clock has been set back"
   expect hangs(tab, 2)
   reload(tab)
   expect captions(tab) == ["Hardly developed", "Still 8 s"] and tab.browser_messages().is_empty()
+  expect exposures(tab) == ["Exposure 0%", "Not measured"]
 }
 
 // ## Seeing every print
@@ -161,7 +177,7 @@ fn short_captions(count: Int) -> List<Text> { List.filled_by(count, k => "Still 
 // The newest is at place 1.
 fn print_at(place: Int) -> Text { ".print:nth-child({place})" }
 
-// No picture or caption lies over another.
+// No picture, caption or exposure lies over another.
 fn are_apart(tab: BrowserTab) -> Bool {
   boxes = tab.bounding_boxes(css(".print canvas, .print small"))
   every later in 0..boxes.size {
@@ -175,7 +191,7 @@ fn shows(tab: BrowserTab, part: Str) -> Bool {
 }
 
 fn shows_whole(tab: BrowserTab, print: Str) -> Bool {
-  shows(tab, "{print} canvas") and shows(tab, "{print} small")
+  ["canvas", ".caption", ".exposure"].all(part => shows(tab, "{print} {part}"))
 }
 
 // Turns the wheel until this part of the line is at the top, unless it shows already. A small
@@ -271,6 +287,7 @@ test "a finger scrolls to the oldest print, without moving the tray" {
 fn windows(edit rng: random.Rng) -> List<(Int, Int)> {
   edges: List<(Int, Int)> = [
     (320, 340), (560, 561), (561, 560), (600, 561), (1507, 561), (1476, 340),
+    (602, 601), (1507, 601), (1600, 601), (1200, 601), (1200, 600),
   ]
   edges + List.filled_by(12, _ => (320 + rng.below(2241), 340 + rng.below(1101)))
 }
@@ -298,8 +315,10 @@ test "any number of prints hang apart, at full size and within reach, in any win
 
       // In a window that's both narrow and short, the panel can be lower than one print.
       expect shows_whole(tab, print) or panel.height < tab.bounding_box(css(print)).height
-      wheel_to(tab, "{print} small")
-      expect shows(tab, "{print} small")
+      for words in [".caption", ".exposure"] {
+        wheel_to(tab, "{print} {words}")
+        expect shows(tab, "{print} {words}")
+      }
     }
 
     expect tab.bounding_box(css("#stage")) == tray

@@ -40,7 +40,7 @@ pub type Readings {
   claim @light.size == cell_count and @silver.size == cell_count
   claim every at in 0..cell_count { @silver[at] <= @light[at] <= 100 }
 
-Readings is Bytes
+pub Readings is Bytes
 
 // A copy of the paper's cells, in rows, which a new sheet can't change while it's being read back.
 pub fn paper_in(tray: Grid<Cell>) -> gpu.Buffer<Cell> {

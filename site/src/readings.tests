@@ -1,14 +1,6 @@
-import ./cell { Parcel, Silver, whole }
+import ./cell { Silver }
+import ./samples { cell_with }
 import ./layout { columns, rows }
-
-// A cell that had this much light, and just enough developer to darken this much of it.
-pub fn cell_with(light: Silver, silver: Silver) -> Cell {
-  var made = Cell()
-  made.expose(light)
-  made.receive(Parcel { film_fresh: silver })
-  while made.silver < silver { made.develop(whole, 0) }
-  made
-}
 
 // These cells come first, in the top row, and the rest of the paper had no light.
 fn readings_of(first: [(Silver, Silver)]) -> Readings {
@@ -55,4 +47,12 @@ test "paper that no light reached has no Developed or Open paper, but the fainte
   (dark, faint) = (readings_of([]), readings_of([(2, 1)]))
   expect dark.developed is none and dark.open_paper() is none and dark.exposure == 100
   expect faint.developed == 50 and faint.open_paper() == (0, 0)
+}
+
+test "stored readings come back the same, and are refused if a silver is above its light" {
+  read = readings_of([(38_500, 16_500)])
+  var stored = bytes.encode(read)
+  expect bytes.try_decode<Readings>(stored) == read
+  stored[stored.find_bytes([33, 0, 0, 0]) else panic("that's the silver")] = 78
+  expect bytes.try_decode<Readings>(stored) is none
 }
