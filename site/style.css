@@ -96,11 +96,6 @@ h1 { margin: 0.6rem 0 0; font-size: 1.6rem; font-weight: 500; line-height: 1.1; 
 /* A notice stays until it's dismissed, so it keeps clear of the tools. */
 .toasts { width: min(15rem, 90vw); }
 
-dialog.enlargement { width: min(94vw, 105vh); max-width: none; padding: 1rem; }
-.enlargement canvas { display: block; width: 100%; height: auto; }
-.enlargement footer { display: flex; flex-wrap: wrap; align-items: center; gap: 0.5rem; margin: 0.75rem 0 0; }
-.enlargement footer p { flex: 1; margin: 0; }
-
 /* Where there's no room beside a tool's icon, its name goes under it. A finger gets no tooltip. */
 @media (max-width: 960px) {
   .group { flex: auto; max-width: 16rem; }
@@ -121,11 +116,86 @@ dialog.enlargement { width: min(94vw, 105vh); max-width: none; padding: 1rem; }
   .steps { grid-template-columns: repeat(4, 1fr); }
   .steps .control { flex-direction: column; gap: 0; height: auto; padding: 0.3rem 0; }
   .prints { grid-template-columns: repeat(3, 1fr); }
-  .enlargement footer p { flex-basis: 100%; }
 }
 
 /* A phone or a short window scrolls the whole side panel, or the prints would get no room. */
 @media (max-aspect-ratio: 1), (max-height: 600px) {
   aside { overflow-y: auto; }
   .prints { flex: none; }
+}
+
+/* The light table. The pictures are as wide as they can be, if they leave `--spare` of the window's height for the rest. */
+
+dialog.light-table {
+  --across: 2;
+  --down: 1;
+  --spare: 10.5rem;
+  --width: min(100vw - 0.5rem, 110rem);
+  --picture: max(6rem, min((var(--width) - 3rem) / var(--across) - 2.2rem, (100dvh - var(--spare)) / var(--down) * 240 / 176));
+  width: var(--width);
+  max-width: none;
+  max-height: calc(100dvh - 0.5rem);
+  margin: auto;
+  padding: 0.5rem 0.6rem;
+  border: 1px solid var(--edge);
+  color: var(--cream);
+  background: #1a0d08;
+  scrollbar-width: thin;
+}
+
+dialog.light-table[open] { display: grid; grid-template-columns: minmax(0, 1fr); grid-auto-rows: max-content; gap: 0.5rem; }
+dialog.light-table.alone { --across: 1; }
+.light-table > * { margin: 0; }
+.light-table .first { --ink: var(--amber); }
+.light-table .second { --ink: #8fd3e8; }
+
+.light-table > header { display: flex; align-items: center; gap: 0.4rem; }
+.light-table h2 { flex: 1; min-width: 0; margin: 0; font-size: 1.4rem; font-weight: 500; line-height: 1; color: var(--amber); }
+.light-table .zoomable-buttons { position: static; display: flex; gap: 2px; }
+.light-table button:not(.primary, [role]) { border: 1px solid var(--edge); color: inherit; background: var(--panel); box-shadow: none; white-space: nowrap; }
+.light-table button:not(.primary, [role]):hover:enabled { background: #4a2a18; }
+.light-table button.primary { color: #2a1204; background: var(--amber); }
+
+.letter { flex: none; display: inline-grid; place-items: center; width: 1.3rem; height: 1.3rem; border-radius: 50%; font: 700 0.78rem/1 var(--font-sans); color: #1a0d08; background: var(--ink); }
+.letter.second { border-radius: 0.2rem; }
+
+.glass { display: grid; grid-template-columns: repeat(var(--across), 1fr); place-items: center; gap: 0.5rem 0; padding: 0.6rem 0.3rem; border-radius: 0.5rem; background: radial-gradient(farthest-corner, #fffdf6 45%, #ecd9b8); box-shadow: inset 0 0 0.9rem #8a5a2466, 0 0 2.2rem #ffd9a030; }
+.laid { display: flex; gap: 0.4rem; }
+.laid .letter { box-shadow: 0 0 0 1px #1a0d08; }
+
+/* Until a print is zoomed, a finger on it can scroll the table. */
+.viewer { position: relative; width: var(--picture); aspect-ratio: 240 / 176; box-shadow: 0 1px 6px #3a200c99; cursor: crosshair; touch-action: pan-y; }
+.viewer.zoomed { touch-action: none; }
+.viewer:focus-visible { outline: 2px solid #a34e06; outline-offset: 2px; }
+.viewer .window { position: absolute; inset: 0; overflow: hidden; }
+.viewer canvas { position: absolute; max-width: none; height: auto; }
+
+.labels { display: grid; grid-template-columns: repeat(var(--across), minmax(0, 1fr)); gap: 0.5rem; }
+.label { display: flex; flex-wrap: wrap; align-items: end; align-content: start; gap: 0.3rem 1rem; padding: 0.5rem 0.7rem; border: 1px solid var(--edge); border-radius: 0.5rem; background: var(--panel); }
+.label h3 { flex-basis: 100%; display: flex; align-items: center; gap: 0.5rem; margin: 0; font: italic 1.05rem/1.2 var(--font-heading); }
+.label dl { display: flex; gap: 1.1rem; margin: 0; white-space: nowrap; }
+.label dt { font-size: 0.72rem; font-weight: 400; line-height: 1.2; color: var(--dim); }
+.label dd { margin: 0; font-size: 1.05rem; line-height: 1.25; font-variant-numeric: tabular-nums; color: var(--ink); }
+.label p { margin: 0; line-height: 2.15rem; color: var(--dim); }
+.label .actions { display: flex; flex-wrap: wrap; gap: 0.3rem; margin-inline-start: auto; }
+.label button { padding-inline: 0.5rem; font-size: 0.82rem; }
+
+.notes { font-size: 0.78rem; line-height: 1.35; color: var(--dim); }
+.notes p { margin: 0; }
+.notes b { font-weight: 600; color: var(--cream); }
+
+.choices { max-width: min(22rem, 94vw); border: 1px solid var(--edge); color: var(--cream); background: #24130b; }
+.choices button { flex: none; height: auto; gap: 0.7rem; white-space: normal; }
+.choices img { flex: none; width: 6rem; aspect-ratio: 240 / 176; margin-block: 0.2rem; }
+.choices small { display: block; font-style: italic; color: var(--dim); }
+
+/* In an upright window, the second print lies below the first. */
+@media (max-aspect-ratio: 1) {
+  dialog.light-table { --across: 1; --down: 2; --spare: 12.5rem; }
+  dialog.light-table.alone { --down: 1; }
+}
+
+@media (max-width: 480px) {
+  .light-table h2 { font-size: 1rem; }
+  .light-table > header > button { padding-inline: 0.5rem; }
 }

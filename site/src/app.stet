@@ -10,6 +10,7 @@ import ./device
 import ./film { Dye }
 import ./keyboard { Stage }
 import ./ledger { Ledger }
+import ./light_table { LightTable }
 import ./line { Line }
 import ./prints { DryingLine }
 
@@ -32,7 +33,8 @@ claim before album.keep(key, _) { album.new_key returned key }
 claim never uses Storage.set except [album.keep, album.forget]
 
 view Page() {
-  <main class="dark" on.keydown={controls.press_key(event)}>
+  // A dialog keeps its keys from the page, but not those that come while nothing has the focus.
+  <main class="dark" on.keydown={if not light_table.is_open { controls.press_key(event) }}>
     <canvas
       id="bench"
       role="img"
@@ -62,6 +64,7 @@ view Page() {
     // Dye stays on for the next sheet, but has no liquid to color, or switch, until that's wet.
     if darkroom.status.shows_dye and darkroom.status.stage is not :dry { <DyeKey/> }
     <Toolbar/>
+    if light_table.is_open { <LightTable/> }
     <tooltips.Tooltips/>
     <dialog.ConfirmDialog/>
     <toasts.ToastList/>

@@ -6,8 +6,9 @@ const most_from_tutor = 12
 pub type Maker = person | tutor
 pub data Print<Picture> { key number: Int, maker: Maker, caption: Text, picture: Picture }
 
-// The newest comes first.
-pub type Line<Picture> { pub readonly prints: List<Print<Picture>> }
+// The newest comes first. A print that has dropped off may still lie on the light table, so no new
+// one gets a number as low as `last_dropped`.
+pub type Line<Picture> { pub readonly prints: List<Print<Picture>>, last_dropped: Int = 0 }
   // No two prints have the same number.
   claim every later in 0..@prints.size {
     every earlier in 0..later { @prints[earlier].number > @prints[later].number }
@@ -26,10 +27,11 @@ pub fn Line.hang<Picture>(edit self, maker: Maker, caption: Str, take picture: P
     and newest.maker == maker
     and identical(newest.picture, picture)
 
-  @prints.insert(0, Print { number: (@prints.first()?.number else 0) + 1, maker, caption, picture })
+  number = max(@prints.first()?.number else 0, @last_dropped) + 1
+  @prints.insert(0, Print { number, maker, caption, picture })
   if @prints.count(print => print.maker is :tutor) > most_from_tutor {
     oldest = @prints.find_last_where(print => print.maker is :tutor) else panic("some were counted")
-    _ = @prints.remove(oldest)
+    @last_dropped = @prints.remove(oldest).number
   }
 }
 

@@ -1,3 +1,5 @@
+import ./pair { Pair }
+
 // Each print's picture is just its place in the order.
 fn hung(makers: [Maker]) -> Line<Int> {
   var line = Line<Int>()
@@ -29,4 +31,14 @@ test "a print that's taken down goes alone, and the next doesn't share a number"
   for number in [2, 2, 9] { line.take_down(number) }
   line.hang(:person, "", 4)
   expect line.prints.map(print => (print.number, print.picture)) == [(5, 4), (4, 3), (3, 2), (1, 0)]
+}
+
+test "a print that drops off the line stays on the table, and no new one is taken for it" {
+  var line = hung(List.filled(12, Maker.tutor))
+  var laid = Pair.of(line.prints[11])
+  line.hang(:tutor, "", 12)
+  for number in 2..=13 { line.take_down(number) }
+  line.hang(:tutor, "", 13)
+  laid.compare(line.prints[0])
+  expect laid.prints.map(print => print.picture) == [0, 13]
 }

@@ -1,15 +1,14 @@
 // The finished prints, which hang beside the tray so that they can be compared.
 import browser
 import gpu
-import icons { Icon }
 import router
-import extra/zoomable { Zoomable }
-import widgets/dialog { Dialog }
+import widgets/dialog
 import widgets/toasts
 import ./album
 import ./cell { Cell }
 import ./device
 import ./entry { Entry }
+import ./light_table
 import ./line { Line, Maker }
 import ./picture { print_height, print_width }
 import ./readings { Readings }
@@ -17,11 +16,10 @@ import ./readings { Readings }
 // The picture is kept off the GPU, so it outlasts the loss of one. It's a PNG, since the person's
 // prints pile up, and each one's pixels would take 4 MB. `key` is its place in the album, which the
 // tutor's prints don't have.
-data Picture { png: File, readings: Frozen<Readings>?, key: Text? }
-type Print = line.Print<Picture>
+pub data Picture { png: File, readings: Frozen<Readings>?, key: Text? }
+pub type Print = line.Print<Picture>
 
-var drying = Line<Picture>()
-var enlarged: Print? = none
+pub var drying = Line<Picture>()
 var has_read_album = false
 
 // How many of the person's prints are finished, and still on their way into the album.
@@ -129,7 +127,7 @@ fn png_of(colors: [u32]) -> List<u8>? {
 
 fn warn(text: Str) { toasts.show(text, kind: :warning, duration: 0s) }
 
-action take_down(print: Print) {
+pub action take_down(print: Print) {
   skip if running
 
   if not await agrees_to_take_down(print) { return }
@@ -141,7 +139,7 @@ action take_down(print: Print) {
   }
 
   @drying.take_down(print.number)
-  if @enlarged?.number == print.number { @enlarged = none }
+  light_table.remove(print)
 }
 
 fn agrees_to_take_down(print: Print) -> Bool {
@@ -154,11 +152,11 @@ fn agrees_to_take_down(print: Print) -> Bool {
   )
 }
 
-fn save(print: Print) {
+pub fn save(print: Print) {
   Files.download(File([print.picture.png], "photogram-{print.number}.png", type: "image/png"))
 }
 
-action paint(canvas: HTMLCanvasElement, print: Print) {
+pub action paint(canvas: HTMLCanvasElement, print: Print) {
   overlap if running
 
   pen = canvas.get_context("2d") else return
@@ -168,7 +166,7 @@ action paint(canvas: HTMLCanvasElement, print: Print) {
   bitmap.close()
 }
 
-fn exposure_of(print: Print) -> Text {
+pub fn exposure_of(print: Print) -> Text {
   print.picture.readings.map(it => "Exposure {it.exposure}%") else "Not measured"
 }
 
@@ -180,7 +178,7 @@ pub view DryingLine() {
         class="plain print"
         aria-label="Print {print.number}: {print.caption}"
         aria-describedby="exposure-{print.number}"
-        on.click={@enlarged = print}
+        on.click={light_table.open(print)}
       >
         <canvas
           width={print_width / 3}
@@ -192,19 +190,4 @@ pub view DryingLine() {
       </button>
     }
   </section>
-  if @enlarged is some(print) { <Enlargement print={print}/> }
-}
-
-view Enlargement(print: Print) {
-  <Dialog class="enlargement" aria-label="Print {print.number}" on.close={@enlarged = none}>
-    <Zoomable label="The print">
-      <canvas width={print_width} height={print_height} on.mount={paint(element, print)}></canvas>
-    </Zoomable>
-    <footer>
-      <p>{print.caption}</p>
-      <button on.click={take_down(print)}><Icon name={icons.trash_2}/>"Take down"</button>
-      <button on.click={save(print)}><Icon name={icons.download}/>"Save"</button>
-      <button autofocus on.click={@enlarged = none}>"Close"</button>
-    </footer>
-  </Dialog>
 }

@@ -230,7 +230,7 @@ test "thirty prints are as large as one, and the oldest can be enlarged without 
   tab.scroll_by(css(".prints"), 0.0, 9000.0)
   expect shows_whole(tab, print_at(30)) and tab.bounding_boxes(css("#stage, #bench")) == tray
   tab.click(css(print_at(30)))
-  expect tab.texts(css(".enlargement footer p")) == ["Still 1 s"]
+  expect tab.texts(css(".label .caption")) == ["Still 1 s"]
 }
 
 test "long captions show whole, and Tab brings each print into view" {

@@ -1,0 +1,134 @@
+// The light table, where a print or two are laid to be compared and measured.
+import icons { Icon }
+import extra/zoomable/zoom { Zoom }
+import widgets/dialog { Dialog }
+import widgets/menus
+import ./pair { Pair }
+import ./prints { Picture, Print }
+import ./readings { Readings, percent_or_dash }
+import ./viewer { Viewer, ZoomButtons }
+
+var laid = Pair<Picture>()
+pub live is_open = not @laid.prints.is_empty()
+
+pub fn open(print: Print) { @laid = Pair.of(print) }
+pub fn remove(print: Print) { @laid.remove(print.number) }
+fn close() { @laid = Pair() }
+
+// The prints are told apart by letters, since their captions may be the same.
+pub table Place | letter: Str {
+  first         | "A"
+  second        | "B"
+}
+
+pub view LightTable() {
+  var zoom = Zoom.new()
+
+  <Dialog
+    class="light-table"
+    class.alone={@laid.prints.size == 1}
+    aria-label="Light table"
+    on.close={close()}
+  >
+    <header>
+      <h2>"Light table"</h2>
+      <ZoomButtons zoom={edit @zoom}/>
+      <Compare/>
+      <button on.click={close()}>"Close"</button>
+    </header>
+    <div class="glass">
+      for k, print in @laid.prints {
+        place = Place.all[k]
+        <div class="laid {place.name}">
+          <Letter place={place}/>
+          <Viewer
+            print={print}
+            zoom={edit @zoom}
+            aria-label="Print {place.letter}: {print.caption}"
+            autofocus={place is :first}
+          />
+        </div>
+      }
+    </div>
+    <div class="labels">
+      for k, print in @laid.prints { <Label print={print} place={Place.all[k]}/> }
+    </div>
+    <div class="notes">
+      <p>
+        <b>"Exposure"</b>
+        " is the light that the enlarger gave. "
+        <b>"Developed"</b>
+        " is the share of all the exposed silver that darkened. "
+        <b>"Open paper"</b>
+        " is the least and most silver where the most light fell."
+      </p>
+    </div>
+  </Dialog>
+}
+
+view Letter(place: Place) {
+  <span class="letter {place.name}">{place.letter}</span>
+}
+
+view Compare() {
+  live others = prints.drying.prints.filter(print => @laid.can_compare(print.number))
+
+  <menus.Menu
+    id="compare"
+    class="primary"
+    popup_class="choices"
+    popup_label="Prints to compare with"
+  >
+    view label() { <Icon name={icons.columns_2}/>"Compare" }
+    if @others.is_empty() {
+      <menus.MenuItem on.click={menus.close_menu()}>
+        "There's no other print on the line."
+      </menus.MenuItem>
+    }
+
+    for print in @others {
+      <menus.RadioItem
+        checked={@laid.prints.any(each => each.number == print.number)}
+        on.click={@laid.compare(print)}
+      >
+        <img file={print.picture.png} alt="" loading="lazy"/>
+        <span>{print.caption}<small>{prints.exposure_of(print)}</small></span>
+      </menus.RadioItem>
+    }
+  </menus.Menu>
+}
+
+view Label(print: Print, place: Place) {
+  <section class="label {place.name}" role="group" aria-label="About print {place.letter}">
+    <h3><Letter place={place}/><span class="caption">{print.caption}</span></h3>
+    if print.picture.readings is some(readings) {
+      <Figures readings={readings}/>
+    } else {
+      <p>"Not measured"</p>
+    }
+    <div class="actions">
+      <button on.click={prints.save(print)}><Icon name={icons.download}/>"Save"</button>
+      <button on.click={prints.take_down(print)}><Icon name={icons.trash_2}/>"Take down"</button>
+      if place is :second {
+        <button
+          on.click={
+            remove(print)
+            Window.focus("compare")
+          }
+        >
+          <Icon name={icons.x}/>"Put away"
+        </button>
+      }
+    </div>
+  </section>
+}
+
+view Figures(readings: Frozen<Readings>) {
+  open_paper = readings.open_paper().map(((least, most)) => "{least} to {most}") else "–"
+
+  <dl>
+    <div><dt>"Exposure"</dt><dd>"{readings.exposure}%"</dd></div>
+    <div><dt>"Developed"</dt><dd>{percent_or_dash(readings.developed)}</dd></div>
+    <div><dt>"Open paper"</dt><dd>{open_paper}</dd></div>
+  </dl>
+}
