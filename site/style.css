@@ -170,6 +170,16 @@ dialog.light-table.alone { --across: 1; }
 .viewer .window { position: absolute; inset: 0; overflow: hidden; }
 .viewer canvas { position: absolute; max-width: none; height: auto; }
 
+/* The spot is ringed in black and white, so that it shows on either. */
+.spot { position: absolute; width: 15px; height: 15px; translate: -50% -50%; border: 2px solid white; border-radius: 50%; box-shadow: 0 0 0 2px black, inset 0 0 0 1px black; pointer-events: none; }
+
+.readout { display: grid; grid-auto-flow: column; grid-auto-columns: minmax(0, 1fr); align-items: center; gap: 0.1rem 1.5rem; padding: 0.35rem 0.7rem; border: 1px solid var(--edge); border-radius: 0.5rem; font-variant-numeric: tabular-nums; white-space: nowrap; background: #0a0302; }
+.readout p { display: flex; align-items: center; gap: 0.5rem; margin: 0; line-height: 1.5rem; }
+.readout small { flex: 1; min-width: 0; overflow: hidden; text-overflow: ellipsis; font-size: 0.78rem; color: var(--dim); }
+.readout .place small { text-align: end; }
+.readout b { font-weight: 500; }
+.reading b { font-size: 1.25rem; color: var(--ink); text-shadow: 0 0 0.6em color-mix(in srgb, var(--ink) 40%, transparent); }
+
 .labels { display: grid; grid-template-columns: repeat(var(--across), minmax(0, 1fr)); gap: 0.5rem; }
 .label { display: flex; flex-wrap: wrap; align-items: end; align-content: start; gap: 0.3rem 1rem; padding: 0.5rem 0.7rem; border: 1px solid var(--edge); border-radius: 0.5rem; background: var(--panel); }
 .label h3 { flex-basis: 100%; display: flex; align-items: center; gap: 0.5rem; margin: 0; font: italic 1.05rem/1.2 var(--font-heading); }
@@ -193,6 +203,7 @@ dialog.light-table.alone { --across: 1; }
 @media (max-aspect-ratio: 1) {
   dialog.light-table { --across: 1; --down: 2; --spare: 12.5rem; }
   dialog.light-table.alone { --down: 1; }
+  .readout { grid-auto-flow: row; }
 }
 
 @media (max-width: 480px) {

@@ -107,3 +107,33 @@ pub fn is_within(tab: BrowserTab, inner: Str, outer: Str) -> Bool {
 pub fn hue(red: F64, green: F64, blue: F64) -> F64 {
   180.0 + ((blue - green) * 3.0.sqrt()).atan2(green + blue - red * 2.0) * 360.0 / math.tau
 }
+
+// ## The light table
+
+pub fn compare_with(tab: BrowserTab, choice: Str) {
+  tab.click("Compare")
+  tab.click(css(".choices button", text: choice))
+}
+
+// Each print's caption, and then its figures.
+pub fn labels(tab: BrowserTab) -> List<Text> { tab.texts(css(".label .caption, .label dd, .label p")) }
+
+// The spot's place, and then each print's reading.
+pub fn readout(tab: BrowserTab) -> List<Text> { tab.texts(css(".readout b, .readout i")) }
+
+// Where the middle of a cell is drawn on the "first" or "second" print, from its frame's corner.
+pub fn in_viewer(tab: BrowserTab, place: Str, x: Int, y: Int) -> (F64, F64) {
+  frame = tab.bounding_box(css(".laid.{place} .viewer"))
+  paper = tab.bounding_box(css(".laid.{place} canvas"))
+  (
+    paper.x - frame.x + (F64(x) + 0.5) / 240.0 * paper.width,
+    paper.y - frame.y + (F64(y) + 0.5) / 176.0 * paper.height,
+  )
+}
+
+pub fn click_cell(tab: BrowserTab, place: Str, x: Int, y: Int) {
+  (left, top) = in_viewer(tab, place, x, y)
+  tab.point_at(css(".laid.{place} .viewer"), left, top)
+  tab.pointer_down()
+  tab.pointer_up()
+}

@@ -5,7 +5,7 @@ import widgets/dialog { Dialog }
 import widgets/menus
 import ./pair { Pair }
 import ./prints { Picture, Print }
-import ./readings { Readings, percent_or_dash }
+import ./readings { Readings, Spot, percent_or_dash }
 import ./viewer { Viewer, ZoomButtons }
 
 var laid = Pair<Picture>()
@@ -23,6 +23,7 @@ pub table Place | letter: Str {
 
 pub view LightTable() {
   var zoom = Zoom.new()
+  var spot = Spot { x: 120, y: 88 }
 
   <Dialog
     class="light-table"
@@ -32,7 +33,7 @@ pub view LightTable() {
   >
     <header>
       <h2>"Light table"</h2>
-      <ZoomButtons zoom={edit @zoom}/>
+      <ZoomButtons zoom={edit @zoom} spot={@spot}/>
       <Compare/>
       <button on.click={close()}>"Close"</button>
     </header>
@@ -44,12 +45,15 @@ pub view LightTable() {
           <Viewer
             print={print}
             zoom={edit @zoom}
+            spot={edit @spot}
             aria-label="Print {place.letter}: {print.caption}"
+            aria-describedby="viewer-keys"
             autofocus={place is :first}
           />
         </div>
       }
     </div>
+    <Readout spot={@spot}/>
     <div class="labels">
       for k, print in @laid.prints { <Label print={print} place={Place.all[k]}/> }
     </div>
@@ -60,7 +64,14 @@ pub view LightTable() {
         <b>"Developed"</b>
         " is the share of all the exposed silver that darkened. "
         <b>"Open paper"</b>
-        " is the least and most silver where the most light fell."
+        " is the least and most silver where the most light fell. "
+        <b>"Light"</b>
+        " and "
+        <b>"silver"</b>
+        " are percentages of a full exposure."
+      </p>
+      <p id="viewer-keys">
+        "Click or tap a print to move the spot, or use the arrows, with Shift for ten cells. + and − zoom, and Alt with an arrow pans."
       </p>
     </div>
   </Dialog>
@@ -96,6 +107,23 @@ view Compare() {
       </menus.RadioItem>
     }
   </menus.Menu>
+}
+
+view Readout(spot: Spot) {
+  <div class="readout" role="status">
+    <p class="place">"Spot " <b>"({spot.x}, {spot.y})"</b> " " <small>"light / silver"</small></p>
+    for k, print in @laid.prints {
+      place = Place.all[k]
+      <p class="reading {place.name}">
+        <Letter place={place}/>
+        <small>{print.caption}</small>
+        match print.picture.readings.map(it => it.at(spot)) {
+          some(reading) => <b>"{reading.light} / {reading.silver}"</b>
+          none => <i>"Not measured"</i>
+        }
+      </p>
+    }
+  </div>
 }
 
 view Label(print: Print, place: Place) {

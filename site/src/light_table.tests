@@ -1,5 +1,5 @@
-import test_tabs { BrowserTab, becomes_true, css, open_blank_tab }
-import ./helpers { captions, notices, reload }
+import test_tabs { BrowserTab, becomes_true, css, open_blank_tab, wait }
+import ./helpers { captions, click_cell, compare_with, in_viewer, labels, notices, readout, reload }
 import ./samples { key_of, measured, old_file, red_png, store }
 
 with test_tabs
@@ -39,20 +39,12 @@ fn open_line(has_touch: Bool = false) -> BrowserTab {
   tab
 }
 
-fn compare_with(tab: BrowserTab, choice: Str) {
-  tab.click("Compare")
-  tab.click(css(".choices button", text: choice))
-}
-
 fn open_still_and_rocked() -> BrowserTab {
   tab = open_line()
   tab.click(still)
   compare_with(tab, "Rocked 15 s Exposure 100%")
   tab
 }
-
-// Each print's caption, and then its figures.
-fn labels(tab: BrowserTab) -> List<Text> { tab.texts(css(".label .caption, .label dd, .label p")) }
 
 const still_label: List<Text> = ["Still 16 s", "100%", "50%", "30 to 70"]
 const rocked_label: List<Text> = ["Rocked 15 s", "100%", "98%", "96 to 100"]
@@ -93,6 +85,7 @@ test "Compare says so when there's no other print" {
   reload(tab)
   tab.click("Print 1: Hardly developed")
   expect labels(tab) == ["Hardly developed", "0%", "–", "–"]
+    and readout(tab) == ["(120, 88)", "0 / 0"]
   tab.click("Compare")
   expect tab.texts(css(".choices")) == ["There's no other print on the line."]
 }
@@ -102,6 +95,7 @@ test "an old print is compared and saved, and the table closes when its last pri
   tab.click(old_print)
   compare_with(tab, "Still 16 s Exposure 100%")
   expect labels(tab) == ["Still 8 s", "Not measured"] + still_label
+  expect readout(tab) == ["(120, 88)", "Not measured", "100 / 69"]
 
   for place in ["first", "second"] { tab.click(button_of(place, "Save")) }
   expect becomes_true(5s, () => tab.downloads().size == 2)
@@ -184,4 +178,96 @@ test "zooming or panning either print does the same to both" {
   tab.finger_move(viewer("first"), frame.width * 0.3, frame.height / 2.0)
   tab.finger_move(viewer("first"), frame.width * 0.7, frame.height / 2.0, finger: 2)
   expect both_show(tab, (2, 60, 44))
+}
+
+// ## The spot
+
+// Each print has a ring, and it's on this cell.
+fn is_marked(tab: BrowserTab, x: Int, y: Int) -> Bool {
+  ["first", "second"].all(place => {
+    (frame, ring) = (tab.bounding_box(viewer(place)), tab.bounding_box(css(".laid.{place} .spot")))
+    (left, top) = in_viewer(tab, place, x, y)
+    0.0 <= left <= frame.width
+      and 0.0 <= top <= frame.height
+      and (ring.x + ring.width / 2.0 - frame.x - left).abs() < 0.5
+      and (ring.y + ring.height / 2.0 - frame.y - top).abs() < 0.5
+  })
+}
+
+// What the readout should say of Still and Rocked.
+fn readout_at(x: Int, y: Int) -> List<Text> {
+  ["({x}, {y})"] + [still_at(x, y), rocked_at(x, y)].map(((light, silver)) => "{light} / {silver}")
+}
+
+test "a click moves the spot, which stays when the second print changes, until the table closes" {
+  tab = open_still_and_rocked()
+  expect readout(tab) == ["(120, 88)", "100 / 69", "100 / 97"] and is_marked(tab, 120, 88)
+  for (x, y) in [(0, 0), (239, 175), (25, 131), (6, 169), (233, 6), (200, 85)] {
+    click_cell(tab, if x % 2 == 0 { "first" } else { "second" }, x, y)
+    expect readout(tab) == readout_at(x, y) and is_marked(tab, x, y)
+  }
+
+  compare_with(tab, "Rocked 15 s Exposure 25%")
+  expect readout(tab) == ["(200, 85)", "100 / 46", "25 / 25"] and is_marked(tab, 200, 85)
+  take_down(tab, "first")
+  expect readout(tab) == ["(200, 85)", "25 / 25"]
+  tab.click("Close")
+  tab.click(rocked)
+  expect readout(tab) == ["(120, 88)", "100 / 97"]
+}
+
+test "panning leaves the spot, and a click finds its cell at any zoom" {
+  tab = open_still_and_rocked()
+  for _ in 0..2 { tab.click("Zoom in") }
+  expect framing(tab, "second").0 == 4 and is_marked(tab, 120, 88)
+  for (right, down) in [(0.45, -0.4), (0.45, -0.4), (0.45, 0.0)] {
+    drag_by(tab, "first", right, down)
+  }
+
+  expect both_show(tab, (4, 9, 102)) and readout(tab) == readout_at(120, 88)
+  expect tab.count(css(".spot")) == 0
+
+  click_cell(tab, "second", 36, 131)
+  expect readout(tab) == readout_at(36, 131) and is_marked(tab, 36, 131)
+  tab.click("Zoom in")
+  click_cell(tab, "first", 35, 130)
+  expect readout(tab) == readout_at(35, 130) and framing(tab, "first").0 == 8
+}
+
+test "a drag that ends where it began isn't a click" {
+  tab = open_still_and_rocked()
+  tab.point_at(viewer("first"), 50.0, 50.0)
+  tab.pointer_down()
+  for x in [150.0, 50.0] { tab.point_at(viewer("first"), x, 50.0) }
+  tab.pointer_up()
+  expect readout(tab) == readout_at(120, 88)
+}
+
+fn press_times(tab: BrowserTab, keys: [(Str, Int)]) {
+  for (key, times) in keys {
+    for _ in 0..times { tab.press(key) }
+  }
+}
+
+test "the keyboard alone opens two prints, and takes the spot to the corners, keeping it in view" {
+  set_time_limit(5m)
+  tab = open_line()
+  tab.press_in(still, "enter")
+  expect tab.is_focused(viewer("first"))
+  press_times(tab, [("shift+tab", 2), ("enter", 1), ("down", 1), ("enter", 1), ("tab", 3)])
+  expect labels(tab) == still_label + rocked_label and tab.is_focused(viewer("second"))
+  while framing(tab, "first").0 < 4 { tab.press("+") }
+
+  press_times(tab, [("shift+left", 8), ("left", 4), ("shift+down", 4), ("down", 3)])
+  expect readout(tab) == readout_at(36, 131) and is_marked(tab, 36, 131)
+  before = framing(tab, "first")
+  tab.press("alt+right")
+  expect framing(tab, "first").1 > before.1 and readout(tab) == readout_at(36, 131)
+
+  press_times(tab, [("shift+left", 4), ("shift+up", 14), ("left", 1), ("up", 1)])
+  expect readout(tab) == ["(0, 0)", "0 / 0", "0 / 0"] and is_marked(tab, 0, 0)
+  press_times(tab, [("shift+right", 24), ("shift+down", 18), ("right", 1), ("down", 1)])
+  expect readout(tab) == ["(239, 175)", "0 / 0", "0 / 0"] and is_marked(tab, 239, 175)
+  tab.press("escape")
+  expect tab.count(css("dialog")) == 0 and tab.is_focused(still)
 }

@@ -12,6 +12,15 @@ pub type Column = Int where 0 <= it < paper_columns
 pub type Row = Int where 0 <= it < paper_rows
 pub data Spot { x: Column, y: Row }
 
+// The spot goes no further than the paper's edge.
+pub fn Spot.nearest(x: Int, y: Int) -> Spot {
+  claim every spot: Spot {
+    (result.x - x).abs() <= (spot.x - x).abs() and (result.y - y).abs() <= (spot.y - y).abs()
+  }
+
+  Spot { x: x.clamp(0, paper_columns - 1), y: y.clamp(0, paper_rows - 1) }
+}
+
 // To the nearest whole percent, halves up. It's none for a share of nothing.
 pub fn percent_of(part: Int, whole: Int) -> Int? {
   claim (result is none) == (whole <= 0)
