@@ -152,8 +152,8 @@ dialog.light-table.alone { --across: 1; }
 .light-table > header { display: flex; align-items: center; gap: 0.4rem; }
 .light-table h2 { flex: 1; min-width: 0; margin: 0; font-size: 1.4rem; font-weight: 500; line-height: 1; color: var(--amber); }
 .light-table .zoomable-buttons { position: static; display: flex; gap: 2px; }
-.light-table button:not(.primary, [role]) { border: 1px solid var(--edge); color: inherit; background: var(--panel); box-shadow: none; white-space: nowrap; }
-.light-table button:not(.primary, [role]):hover:enabled { background: #4a2a18; }
+.light-table button:not(.primary, .control, [role]) { border: 1px solid var(--edge); color: inherit; background: var(--panel); box-shadow: none; white-space: nowrap; }
+.light-table button:not(.primary, .control, [role]):hover:enabled { background: #4a2a18; }
 .light-table button.primary { color: #2a1204; background: var(--amber); }
 
 .letter { flex: none; display: inline-grid; place-items: center; width: 1.3rem; height: 1.3rem; border-radius: 50%; font: 700 0.78rem/1 var(--font-sans); color: #1a0d08; background: var(--ink); }
@@ -170,7 +170,10 @@ dialog.light-table.alone { --across: 1; }
 .viewer .window { position: absolute; inset: 0; overflow: hidden; }
 .viewer canvas { position: absolute; max-width: none; height: auto; }
 
-/* The spot is ringed in black and white, so that it shows on either. */
+/* The spot and its line are in black and white, so that they show on either. */
+.track { position: absolute; background: repeating-linear-gradient(var(--way), white 0 5px, black 0 10px); pointer-events: none; }
+.track.across { --way: to right; inset-inline: 0; height: 1px; margin-top: -0.5px; }
+.track.down { --way: to bottom; inset-block: 0; width: 1px; margin-left: -0.5px; }
 .spot { position: absolute; width: 15px; height: 15px; translate: -50% -50%; border: 2px solid white; border-radius: 50%; box-shadow: 0 0 0 2px black, inset 0 0 0 1px black; pointer-events: none; }
 
 .readout { display: grid; grid-auto-flow: column; grid-auto-columns: minmax(0, 1fr); align-items: center; gap: 0.1rem 1.5rem; padding: 0.35rem 0.7rem; border: 1px solid var(--edge); border-radius: 0.5rem; font-variant-numeric: tabular-nums; white-space: nowrap; background: #0a0302; }
@@ -190,6 +193,29 @@ dialog.light-table.alone { --across: 1; }
 .label .actions { display: flex; flex-wrap: wrap; gap: 0.3rem; margin-inline-start: auto; }
 .label button { padding-inline: 0.5rem; font-size: 0.82rem; }
 
+.graph { display: grid; grid-template: "header header" auto "scale plot" minmax(6.5rem, 1fr) ". ends" auto / auto minmax(0, 1fr); gap: 0.15rem 0.4rem; padding: 0.4rem 0.7rem 0.25rem; border: 1px solid var(--edge); border-radius: 0.5rem; font-size: 0.72rem; font-variant-numeric: tabular-nums; color: var(--dim); background: #0a0302; }
+.graph header { grid-area: header; display: flex; flex-wrap: wrap; align-items: center; justify-content: space-between; gap: 0.3rem 1rem; margin-bottom: 0.45rem; }
+.graph .group { flex: none; padding: 2px; color: var(--cream); }
+.graph .group .control { height: 1.6rem; min-height: 0; padding: 0 0.7rem; font-size: 0.82rem; }
+.legend { display: flex; flex-wrap: wrap; gap: 0 0.9rem; margin: 0; padding: 0; }
+.legend li { display: flex; align-items: center; gap: 0.35rem; margin: 0; }
+.legend svg { width: 28px; height: 6px; }
+.graph .scale { grid-area: scale; display: flex; flex-direction: column; justify-content: space-between; text-align: end; line-height: 0; }
+.graph .ends { grid-area: ends; padding-top: 0.15rem; display: flex; justify-content: space-between; }
+.plot { grid-area: plot; width: 100%; height: 0; min-height: 100%; overflow: visible; }
+.plot * { vector-effect: non-scaling-stroke; }
+.plot .rule { stroke: var(--edge); }
+.plot .mark { stroke: white; }
+.plot .dot { stroke: var(--ink); stroke-width: 9; stroke-linecap: round; }
+.plot .second .dot { stroke-width: 7; stroke-linecap: square; }
+
+/* Silver is thick and light is thin. The first print's curves are whole, and the second's are broken. */
+.curve { fill: none; stroke: var(--ink); stroke-linejoin: round; }
+.curve.silver { stroke-width: 2.5; }
+.curve.light { stroke-width: 1; }
+.second .curve.silver { stroke-dasharray: 8 4; }
+.second .curve.light { stroke-width: 1.5; stroke-dasharray: 1.5 3; }
+
 .notes { font-size: 0.78rem; line-height: 1.35; color: var(--dim); }
 .notes p { margin: 0; }
 .notes b { font-weight: 600; color: var(--cream); }
@@ -204,6 +230,23 @@ dialog.light-table.alone { --across: 1; }
   dialog.light-table { --across: 1; --down: 2; --spare: 12.5rem; }
   dialog.light-table.alone { --down: 1; }
   .readout { grid-auto-flow: row; }
+}
+
+/* A large window shows it all at once. A print that lies alone has the rest beside it. */
+@media (min-aspect-ratio: 1) and (min-width: 1000px) and (min-height: 660px) {
+  dialog.light-table { --spare: 27rem; --width: min(100vw - 2rem, 110rem); padding: 0.7rem 0.9rem; }
+  dialog.light-table[open] { grid-template: "header header" "glass glass" "labels labels" "readout graph" "notes notes" / 19rem minmax(0, 1fr); grid-template-rows: repeat(5, max-content); }
+  dialog.light-table.alone { --spare: 18rem; }
+  dialog.light-table.alone[open] { grid-template: "header header" max-content "glass labels" max-content "glass readout" max-content "glass notes" 1fr "graph graph" max-content / minmax(0, 1fr) 19rem; }
+  .alone .viewer { max-width: calc(var(--width) - 24.5rem); }
+  .light-table > header { grid-area: header; }
+  .glass { grid-area: glass; }
+  .labels { grid-area: labels; }
+  .readout { grid-area: readout; grid-auto-flow: row; align-content: space-evenly; gap: 0.4rem; }
+  .reading b { font-size: 1.6rem; }
+  .graph { grid-area: graph; }
+  .notes { grid-area: notes; }
+  .alone .notes { display: grid; align-content: start; gap: 0.5rem; padding: 0.2rem; }
 }
 
 @media (max-width: 480px) {

@@ -137,3 +137,11 @@ pub fn click_cell(tab: BrowserTab, place: Str, x: Int, y: Int) {
   tab.pointer_down()
   tab.pointer_up()
 }
+
+// The heights of one of the graph's curves, such as ".first .silver", from left to right.
+pub fn curve(tab: BrowserTab, which: Str) -> List<Int> {
+  points = (tab.attribute(css(".plot {which}"), "points") else "").split(' ').list()
+  List.filled_by(points.size, at => {
+    100 - (points[at].strip_prefix("{at},")?.to_int() else panic("{points[at]} is out of place"))
+  })
+}

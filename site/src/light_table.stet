@@ -3,9 +3,10 @@ import icons { Icon }
 import extra/zoomable/zoom { Zoom }
 import widgets/dialog { Dialog }
 import widgets/menus
-import ./pair { Pair }
+import ./graph { Graph }
+import ./pair { Pair, Place }
 import ./prints { Picture, Print }
-import ./readings { Readings, Spot, percent_or_dash }
+import ./readings { Readings, Spot, Track, percent_or_dash }
 import ./viewer { Viewer, ZoomButtons }
 
 var laid = Pair<Picture>()
@@ -15,15 +16,10 @@ pub fn open(print: Print) { @laid = Pair.of(print) }
 pub fn remove(print: Print) { @laid.remove(print.number) }
 fn close() { @laid = Pair() }
 
-// The prints are told apart by letters, since their captions may be the same.
-pub table Place | letter: Str {
-  first         | "A"
-  second        | "B"
-}
-
 pub view LightTable() {
   var zoom = Zoom.new()
   var spot = Spot { x: 120, y: 88 }
+  var track = Track.row
 
   <Dialog
     class="light-table"
@@ -46,6 +42,7 @@ pub view LightTable() {
             print={print}
             zoom={edit @zoom}
             spot={edit @spot}
+            track={@track}
             aria-label="Print {place.letter}: {print.caption}"
             aria-describedby="viewer-keys"
             autofocus={place is :first}
@@ -57,6 +54,7 @@ pub view LightTable() {
     <div class="labels">
       for k, print in @laid.prints { <Label print={print} place={Place.all[k]}/> }
     </div>
+    <Graph laid={@laid.prints} spot={@spot} track={edit @track}/>
     <div class="notes">
       <p>
         <b>"Exposure"</b>

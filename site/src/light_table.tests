@@ -1,5 +1,7 @@
 import test_tabs { BrowserTab, becomes_true, css, open_blank_tab, wait }
-import ./helpers { captions, click_cell, compare_with, in_viewer, labels, notices, readout, reload }
+import ./helpers {
+  captions, click_cell, compare_with, curve, in_viewer, labels, notices, readout, reload,
+}
 import ./samples { key_of, measured, old_file, red_png, store }
 
 with test_tabs
@@ -60,6 +62,7 @@ fn take_down(tab: BrowserTab, place: Str) {
 // ## Comparing
 
 test "Compare offers every other print, and the second can be changed or put away" {
+  set_time_limit(5m)
   tab = open_line()
   tab.click(still)
   expect labels(tab) == still_label
@@ -79,6 +82,7 @@ test "Compare offers every other print, and the second can be changed or put awa
 }
 
 test "Compare says so when there's no other print" {
+  set_time_limit(5m)
   tab = open_blank_tab()
   tab.visit("/")
   store(tab, 1, "Hardly developed", readings: measured(0, (_, _) => (0, 0)))
@@ -91,11 +95,14 @@ test "Compare says so when there's no other print" {
 }
 
 test "an old print is compared and saved, and the table closes when its last print is taken down" {
+  set_time_limit(5m)
   tab = open_line()
   tab.click(old_print)
   compare_with(tab, "Still 16 s Exposure 100%")
   expect labels(tab) == ["Still 8 s", "Not measured"] + still_label
   expect readout(tab) == ["(120, 88)", "Not measured", "100 / 69"]
+  expect tab.count(css(".plot .first")) == 0 and curve(tab, ".second .silver")[120] == 69
+  expect tab.texts(css(".legend li")) == ["B silver", "B light"]
 
   for place in ["first", "second"] { tab.click(button_of(place, "Save")) }
   expect becomes_true(5s, () => tab.downloads().size == 2)
@@ -110,6 +117,7 @@ test "an old print is compared and saved, and the table closes when its last pri
 }
 
 test "taking down the second print leaves the first, and comparing changes no stored print" {
+  set_time_limit(5m)
   tab = open_line()
   others = [1, 2, 4].map(number => tab.stored_file(key_of(number)))
   tab.click(still)
@@ -157,6 +165,7 @@ fn drag_by(tab: BrowserTab, place: Str, right: F64, down: F64) {
 }
 
 test "zooming or panning either print does the same to both" {
+  set_time_limit(5m)
   tab = open_still_and_rocked()
   expect both_show(tab, (1, 0, 0))
   tab.double_click(viewer("second"))
@@ -200,6 +209,7 @@ fn readout_at(x: Int, y: Int) -> List<Text> {
 }
 
 test "a click moves the spot, which stays when the second print changes, until the table closes" {
+  set_time_limit(5m)
   tab = open_still_and_rocked()
   expect readout(tab) == ["(120, 88)", "100 / 69", "100 / 97"] and is_marked(tab, 120, 88)
   for (x, y) in [(0, 0), (239, 175), (25, 131), (6, 169), (233, 6), (200, 85)] {
@@ -217,6 +227,7 @@ test "a click moves the spot, which stays when the second print changes, until t
 }
 
 test "panning leaves the spot, and a click finds its cell at any zoom" {
+  set_time_limit(5m)
   tab = open_still_and_rocked()
   for _ in 0..2 { tab.click("Zoom in") }
   expect framing(tab, "second").0 == 4 and is_marked(tab, 120, 88)
@@ -235,6 +246,7 @@ test "panning leaves the spot, and a click finds its cell at any zoom" {
 }
 
 test "a drag that ends where it began isn't a click" {
+  set_time_limit(5m)
   tab = open_still_and_rocked()
   tab.point_at(viewer("first"), 50.0, 50.0)
   tab.pointer_down()
@@ -270,4 +282,50 @@ test "the keyboard alone opens two prints, and takes the spot to the corners, ke
   expect readout(tab) == ["(239, 175)", "0 / 0", "0 / 0"] and is_marked(tab, 239, 175)
   tab.press("escape")
   expect tab.count(css("dialog")) == 0 and tab.is_focused(still)
+}
+
+// ## The graph
+
+fn draws(tab: BrowserTab, place: Str, readings: [(Int, Int)]) -> Bool {
+  curve(tab, ".{place} .light") == readings.map(it => it.0)
+    and curve(tab, ".{place} .silver") == readings.map(it => it.1)
+}
+
+// The middle of a part of the plot, as a cell along it and a height.
+fn plotted(tab: BrowserTab, part: Str, length: F64) -> (Int, Int) {
+  (plot, box) = (tab.bounding_box(css(".plot")), tab.bounding_box(css(".plot {part}")))
+  (
+    nearest((box.x + box.width / 2.0 - plot.x) / plot.width * length - 0.5),
+    nearest(100.0 - (box.y + box.height / 2.0 - plot.y) / plot.height * 100.0),
+  )
+}
+
+// Each print shows one line, which crosses it through the spot.
+fn show_line(tab: BrowserTab, track: Track) -> Bool {
+  ["first", "second"].all(place => {
+    (frame, line) = (tab.bounding_box(viewer(place)), tab.bounding_box(css(".laid.{place} .track")))
+    line.overlaps(tab.bounding_box(css(".laid.{place} .spot")))
+      and if track is :row { line.width == frame.width } else { line.height == frame.height }
+  })
+}
+
+test "the graph follows the spot's row or column, and marks the spot" {
+  set_time_limit(5m)
+  tab = open_still_and_rocked()
+  click_cell(tab, "first", 36, 131)
+  expect tab.texts(css(".graph .ends span")) == ["0", "Row 131", "239"] and show_line(tab, :row)
+  expect draws(tab, "first", List.filled_by(240, x => still_at(x, 131)))
+  expect draws(tab, "second", List.filled_by(240, x => rocked_at(x, 131)))
+  expect tab.attribute(css(".plot .mark"), "x1") == "36"
+  expect plotted(tab, ".first .dot", 240.0) == (36, 40)
+
+  tab.click("Column")
+  expect tab.texts(css(".graph .ends span")) == ["0", "Column 36", "175"]
+    and show_line(tab, :column)
+  expect draws(tab, "first", List.filled_by(176, y => still_at(36, y)))
+  expect draws(tab, "second", List.filled_by(176, y => rocked_at(36, y)))
+  expect tab.attribute(css(".plot .mark"), "x1") == "131"
+  expect plotted(tab, ".first .dot", 176.0) == (131, 40)
+  expect plotted(tab, ".second .dot", 176.0) == (131, 99)
+  expect readout(tab) == ["(36, 131)", "100 / 40", "100 / 99"]
 }

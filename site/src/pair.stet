@@ -1,6 +1,12 @@
 // Which prints lie on the light table. They're copies, so one that drops off the line stays here.
 import ./line { Print }
 
+// The prints are told apart by letters, since their captions may be the same.
+pub table Place | letter: Str {
+  first         | "A"
+  second        | "B"
+}
+
 // It's empty while the table is closed.
 pub type Pair<Picture> { pub readonly prints: List<Print<Picture>> }
   claim @prints.size <= 2

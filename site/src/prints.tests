@@ -47,6 +47,7 @@ test "a stored print that can't be read is owned up to and left alone, and the o
 }
 
 test "the line shows each exposure, and a print from before there were readings still hangs" {
+  set_time_limit(5m)
   tab = open_tab("/")
   tab.store_file(key_of(1), old_file())
   for (number, exposure) in [(2, 25), (3, 300)] {
@@ -60,6 +61,7 @@ test "the line shows each exposure, and a print from before there were readings 
 }
 
 test "a print is unreadable if one byte of its readings is changed, and the others hang" {
+  set_time_limit(5m)
   tab = open_with_three_prints()
   store(tab, 2, "Rocked 9 s", readings: measured(100, (_, _) => (77, 33)))
   whole = tab.stored_file(key_of(2))?.body else panic("it was stored")

@@ -21,6 +21,14 @@ pub fn Spot.nearest(x: Int, y: Int) -> Spot {
   Spot { x: x.clamp(0, paper_columns - 1), y: y.clamp(0, paper_rows - 1) }
 }
 
+// The line of cells through the spot that a graph follows.
+pub table Track | label: Str | length: Int {
+  row           | "Row"      | paper_columns
+  column        | "Column"   | paper_rows
+}
+
+pub fn Track.place_of(self, spot: Spot) -> Int { if self is :row { spot.x } else { spot.y } }
+
 // To the nearest whole percent, halves up. It's none for a share of nothing.
 pub fn percent_of(part: Int, whole: Int) -> Int? {
   claim (result is none) == (whole <= 0)
@@ -101,6 +109,22 @@ pub fn Readings.at(self, spot: Spot) -> Reading {
 
   at = spot.y * paper_columns + spot.x
   Reading { light: @light[at], silver: @silver[at] }
+}
+
+pub fn Readings.along(self, track: Track, spot: Spot) -> List<Reading> {
+  claim result.size == (if track is :row { 240 } else { 176 })
+  claim every other: Spot {
+    (if track is :row and other.y == spot.y { result[other.x] == @at(other) })
+      and (if track is :column and other.x == spot.x { result[other.y] == @at(other) })
+  }
+
+  // The graph agrees with the spot's readings where it marks it.
+  claim result[track.place_of(spot)] == @at(spot)
+
+  match track {
+    :row => List.filled_by(paper_columns, x => @at(Spot { ..spot, x }))
+    :column => List.filled_by(paper_rows, y => @at(Spot { ..spot, y }))
+  }
 }
 
 // The least and most silver among the cells with the highest light reading.

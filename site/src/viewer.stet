@@ -7,7 +7,7 @@ import extra/zoomable/zoom { Extent, Zoom, drawn_at, point_at }
 import ./layout { paper_columns, paper_rows }
 import ./picture { print_height, print_width }
 import ./prints { Print }
-import ./readings { Spot }
+import ./readings { Spot, Track }
 
 const most_zoom = 8.0
 
@@ -79,7 +79,7 @@ table direction_of(key: Str) -> (Int, Int)? {
   else         => none
 }
 
-pub view Viewer(print: Print, edit zoom: Zoom, edit spot: Spot, ...div) {
+pub view Viewer(print: Print, edit zoom: Zoom, edit spot: Spot, track: Track, ...div) {
   var pointers = gestures.Pointers.new()
   var taps = gestures.Taps.new()
 
@@ -146,13 +146,15 @@ pub view Viewer(print: Print, edit zoom: Zoom, edit spot: Spot, ...div) {
         on.mount={prints.paint(element, print)}
       ></canvas>
     </div>
-    <Marks spot={@spot} zoom={@zoom}/>
+    <Marks spot={@spot} track={track} zoom={@zoom}/>
   </div>
 }
 
 // These lie over the picture, and not in it, so they keep their size and are never saved.
-view Marks(spot: Spot, zoom: Zoom) {
+view Marks(spot: Spot, track: Track, zoom: Zoom) {
   (left, top) = mark_of(spot, zoom)
+  if track is :row and is_in_frame(top) { <span class="track across" style.top="{top}%"></span> }
+  if track is :column and is_in_frame(left) { <span class="track down" style.left="{left}%"></span> }
   if is_in_frame(left) and is_in_frame(top) {
     <span class="spot" style.left="{left}%" style.top="{top}%"></span>
   }
