@@ -131,7 +131,7 @@ dialog.light-table {
   --down: 1;
   --spare: 10.5rem;
   --width: min(100vw - 0.5rem, 110rem);
-  --picture: max(6rem, min((var(--width) - 3rem) / var(--across) - 2.2rem, (100dvh - var(--spare)) / var(--down) * 240 / 176));
+  --picture: max(6rem, min((var(--width) - 3rem) / var(--across) - 2.2rem, (100dvh - var(--spare) - var(--for-fingers, 0rem)) / var(--down) * 240 / 176));
   width: var(--width);
   max-width: none;
   max-height: calc(100dvh - 0.5rem);
@@ -178,8 +178,7 @@ dialog.light-table.alone { --across: 1; }
 
 .readout { display: grid; grid-auto-flow: column; grid-auto-columns: minmax(0, 1fr); align-items: center; gap: 0.1rem 1.5rem; padding: 0.35rem 0.7rem; border: 1px solid var(--edge); border-radius: 0.5rem; font-variant-numeric: tabular-nums; white-space: nowrap; background: #0a0302; }
 .readout p { display: flex; align-items: center; gap: 0.5rem; margin: 0; line-height: 1.5rem; }
-.readout small { flex: 1; min-width: 0; overflow: hidden; text-overflow: ellipsis; font-size: 0.78rem; color: var(--dim); }
-.readout .place small { text-align: end; }
+.readout small { min-width: 0; overflow: hidden; text-overflow: ellipsis; font-size: 0.78rem; color: var(--dim); }
 .readout b { font-weight: 500; }
 .reading b { font-size: 1.25rem; color: var(--ink); text-shadow: 0 0 0.6em color-mix(in srgb, var(--ink) 40%, transparent); }
 
@@ -217,11 +216,12 @@ dialog.light-table.alone { --across: 1; }
 .second .curve.light { stroke-width: 1.5; stroke-dasharray: 1.5 3; }
 
 .notes { font-size: 0.78rem; line-height: 1.35; color: var(--dim); }
-.notes p { margin: 0; }
+.notes p { display: inline; margin: 0 0.3em 0 0; }
 .notes b { font-weight: 600; color: var(--cream); }
 
-.choices { max-width: min(22rem, 94vw); border: 1px solid var(--edge); color: var(--cream); background: #24130b; }
-.choices button { flex: none; height: auto; gap: 0.7rem; white-space: normal; }
+.choices [role="menu"] { max-width: min(22rem, 94vw); color: var(--cream); background: #24130b; }
+.choices button { flex: none; height: auto; gap: 0.7rem; white-space: normal; color: inherit; }
+.choices button:focus { background: #4a2a18; }
 .choices img { flex: none; width: 6rem; aspect-ratio: 240 / 176; margin-block: 0.2rem; }
 .choices small { display: block; font-style: italic; color: var(--dim); }
 
@@ -230,6 +230,7 @@ dialog.light-table.alone { --across: 1; }
   dialog.light-table { --across: 1; --down: 2; --spare: 12.5rem; }
   dialog.light-table.alone { --down: 1; }
   .readout { grid-auto-flow: row; }
+  .readout p > :last-child { margin-inline-start: auto; }
 }
 
 /* A large window shows it all at once. A print that lies alone has the rest beside it. */
@@ -243,10 +244,16 @@ dialog.light-table.alone { --across: 1; }
   .glass { grid-area: glass; }
   .labels { grid-area: labels; }
   .readout { grid-area: readout; grid-auto-flow: row; align-content: space-evenly; gap: 0.4rem; }
+  .readout p > :last-child { margin-inline-start: auto; }
   .reading b { font-size: 1.6rem; }
   .graph { grid-area: graph; }
   .notes { grid-area: notes; }
   .alone .notes { display: grid; align-content: start; gap: 0.5rem; padding: 0.2rem; }
+}
+
+/* Buttons are taller on a touch screen. */
+@media (pointer: coarse) {
+  dialog.light-table { --for-fingers: 1.5rem; }
 }
 
 @media (max-width: 480px) {

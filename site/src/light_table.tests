@@ -1,6 +1,6 @@
 import test_tabs { BrowserTab, becomes_true, css, open_blank_tab, wait }
 import ./helpers {
-  captions, click_cell, compare_with, curve, in_viewer, labels, notices, readout, reload,
+  captions, click_cell, compare_with, curve, in_viewer, is_within, labels, notices, readout, reload,
 }
 import ./samples { key_of, measured, old_file, red_png, store }
 
@@ -328,4 +328,95 @@ test "the graph follows the spot's row or column, and marks the spot" {
   expect plotted(tab, ".first .dot", 176.0) == (131, 40)
   expect plotted(tab, ".second .dot", 176.0) == (131, 99)
   expect readout(tab) == ["(36, 131)", "100 / 40", "100 / 99"]
+}
+
+// ## Seeing it all
+
+const long_caption = "Tutor: Still 12 s · Rocked 10 s · Brushed 10 s"
+
+fn open_two_in(width: Int, height: Int, has_touch: Bool) -> BrowserTab {
+  tab = open_line(has_touch: has_touch)
+  store(tab, 5, long_caption, readings: measured(300, rocked_at))
+  reload(tab)
+  tab.click(still)
+  compare_with(tab, "{long_caption} Exposure 300%")
+  tab.resize(width, height)
+  tab.scroll_by(css(".light-table"), 0.0, -9000.0)
+  tab
+}
+
+// Each is wholly inside the table, which is inside the window, and none covers another.
+fn all_show(tab: BrowserTab, parts: Str) -> Bool {
+  (holder, boxes) = (tab.bounding_box(css(".light-table")), tab.bounding_boxes(css(parts)))
+  is_within(tab, ".light-table", "main")
+    and not tab.overflows_horizontally(css(".light-table, .label, .readout, .graph"))
+    and boxes.all(box => holder.y <= box.y and box.y + box.height <= holder.y + holder.height)
+    and every later in 0..boxes.size {
+      every earlier in 0..later { not boxes[earlier].overlaps(boxes[later]) }
+    }
+}
+
+fn are_the_same_size(tab: BrowserTab) -> Bool {
+  (first, second) = (tab.bounding_box(viewer("first")), tab.bounding_box(viewer("second")))
+  (first.width - second.width).abs() < 0.1
+    and (first.height - second.height).abs() < 0.1
+    and (first.width / first.height - 240.0 / 176.0).abs() < 0.001
+}
+
+test "a large window shows everything on the table at once" {
+  set_time_limit(5m)
+  tab = open_two_in(1280, 800, each(false, true))
+  everything = ".viewer, .readout p, .label h3, .label dl, .plot, .legend, .graph .ends, .notes, .light-table button"
+  for (width, height) in [(1280, 800), (1366, 680), (1920, 1080)] {
+    tab.resize(width, height)
+    expect all_show(tab, everything) and are_the_same_size(tab)
+  }
+
+  tab.click("Put away")
+  for (width, height) in [(1280, 800), (1000, 990), (1920, 1080)] {
+    tab.resize(width, height)
+    expect all_show(tab, everything)
+  }
+}
+
+test "a phone shows both pictures and the readings, a tap moves the spot, and the rest scrolls" {
+  set_time_limit(5m)
+  (width, height) = each((390, 760), (760, 390), (320, 568))
+  tab = open_two_in(width, height, true)
+  expect all_show(tab, ".viewer, .readout p, .light-table > header button")
+    and are_the_same_size(tab)
+
+  (left, top) = in_viewer(tab, "second", 36, 131)
+  tab.finger_down(viewer("second"), left, top)
+  tab.finger_up()
+  expect readout(tab) == readout_at(36, 131) and is_marked(tab, 36, 131)
+
+  // A finger that slides up a print scrolls the table, and leaves the spot.
+  before = tab.bounding_box(css(".readout")).y
+  tab.finger_down(viewer("second"), left, top)
+  tab.finger_move(viewer("second"), left, top - 100.0)
+  tab.finger_up()
+  expect tab.bounding_box(css(".readout")).y < before and readout(tab) == readout_at(36, 131)
+
+  for part in [".label.first", ".label.second", ".graph", ".notes"] {
+    below = tab.bounding_box(css(part)).y - tab.bounding_box(css(".light-table")).y
+    tab.scroll_by(css(".light-table"), 0.0, below - 10.0)
+    expect all_show(tab, part)
+  }
+}
+
+test "any of forty prints can be picked to compare, on a phone too" {
+  set_time_limit(5m)
+  (width, height) = each((1280, 800), (390, 760), (760, 390))
+  tab = open_line()
+  for number in 5..=40 { store(tab, number, long_caption) }
+  reload(tab)
+  tab.resize(width, height)
+  tab.click(still)
+  tab.click("Compare")
+  expect tab.count(css(".choices button")) == 39 and is_within(tab, ".choices", "main")
+  tab.press("end")
+  expect is_within(tab, ".choices button:last-of-type", ".choices")
+  tab.press("enter")
+  expect labels(tab) == still_label + ["Still 8 s", "Not measured"]
 }
