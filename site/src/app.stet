@@ -32,6 +32,9 @@ claim before album.forget(_) { dialog.confirm returned true }
 claim before album.keep(key, _) { album.new_key returned key }
 claim never uses Storage.set except [album.keep, album.forget]
 
+// No new print is stored without its readings.
+claim before album.keep(_, entry) { entry.readings is not none }
+
 view Page() {
   // A dialog keeps its keys from the page, but not those that come while nothing has the focus.
   <main class="dark" on.keydown={if not light_table.is_open { controls.press_key(event) }}>

@@ -1,8 +1,9 @@
 import test_tabs { BrowserTab, becomes_true, css, wait }
 import ./helpers {
-  advice, captions, color, drag, expose, figure, is_paper, look, open_darkroom, open_demonstration,
-  overview, reload, saved, shade, units,
+  advice, captions, color, compare_with, drag, expose, figure, is_paper, look, open_darkroom,
+  open_demonstration, overview, reload, saved, shade, units,
 }
+import ./samples { key_of, store }
 
 with test_tabs
 
@@ -118,6 +119,34 @@ test "the shortcuts do nothing while a question is open, wherever the focus is" 
   expect is_dry(tab)
   tab.press("e")
   expect not is_dry(tab)
+}
+
+test "the shortcuts do nothing on the light table, wherever the focus is" {
+  set_time_limit(10m)
+  tab = open_darkroom()
+  for number in 1..=3 { store(tab, number, "Still {number} s") }
+  tab.store_file(key_of(4), "damaged".bytes)
+  reload(tab)
+  tab.click(css("[role=switch]"))
+  tab.click("Print 1: Still 1 s")
+  compare_with(tab, "Still 2 s Not measured")
+  for _ in 0..14 {
+    for key in ["d", "tab"] { tab.press(key) }
+  }
+
+  // Each of these takes away the button that had the focus.
+  tab.click("Dismiss")
+  tab.press("d")
+  tab.click(css(".label.second button", text: "Take down"))
+  tab.click("Take it down")
+  tab.press("d")
+  wait(300ms)
+  expect figure(tab, "Fresh developer") == "0"
+
+  tab.click("Close")
+  tab.press("d")
+  wait(300ms)
+  expect figure(tab, "Fresh developer") != "0"
 }
 
 fn is_bare(tab: BrowserTab) -> Bool {

@@ -22,7 +22,9 @@ pub view Graph(laid: [Print], spot: Spot, edit track: Track) {
     <header>
       <div class="group" role="group" aria-label="The line that the graph follows">
         for each in Track.all {
-          <button class="control" aria-pressed={@track == each} on.click={@track = each}>{each.label}</button>
+          <button class="control" aria-pressed={@track == each} on.click={@track = each}>
+            {each.label}
+          </button>
         }
       </div>
       <ul class="legend" aria-label="The curves">
@@ -39,7 +41,9 @@ pub view Graph(laid: [Print], spot: Spot, edit track: Track) {
       role="img"
       aria-label="{title}: silver and light, from 0 to 100"
     >
-      for depth in [0, 25, 50, 75, 100] { <line class="rule" x1="0" x2={last} y1={depth} y2={depth}/> }
+      for depth in [0, 25, 50, 75, 100] {
+        <line class="rule" x1="0" x2={last} y1={depth} y2={depth}/>
+      }
       <line class="mark" x1={marked} x2={marked} y1="0" y2="100"/>
       for k, print in laid {
         readings = print.picture.readings else continue
@@ -54,7 +58,9 @@ view Curves(place: Place, along: List<Reading>, marked: Int) {
   depth = Curve.silver.depth(along[marked])
 
   <g class={place.name}>
-    for curve in Curve.all { <polyline class="curve {curve.name}" points={curve.points(along)}/> }
+    for curve in Curve.all {
+      <polyline class="curve {curve.name}" points={curve.points(along)}/>
+    }
     // A line with no length draws just its cap, which the graph's stretching doesn't distort.
     <line class="dot" x1={marked} x2={marked} y1={depth} y2={depth}/>
   </g>

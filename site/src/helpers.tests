@@ -116,7 +116,9 @@ pub fn compare_with(tab: BrowserTab, choice: Str) {
 }
 
 // Each print's caption, and then its figures.
-pub fn labels(tab: BrowserTab) -> List<Text> { tab.texts(css(".label .caption, .label dd, .label p")) }
+pub fn labels(tab: BrowserTab) -> List<Text> {
+  tab.texts(css(".label .caption, .label dd, .label p"))
+}
 
 // The spot's place, and then each print's reading.
 pub fn readout(tab: BrowserTab) -> List<Text> { tab.texts(css(".readout b, .readout i")) }

@@ -3,6 +3,8 @@ import icons { Icon }
 import extra/zoomable/zoom { Zoom }
 import widgets/dialog { Dialog }
 import widgets/menus
+import ./album
+import ./darkroom
 import ./graph { Graph }
 import ./pair { Pair, Place }
 import ./prints { Picture, Print }
@@ -17,6 +19,13 @@ pub fn remove(print: Print) { @laid.remove(print.number) }
 fn close() { @laid = Pair() }
 
 pub view LightTable() {
+  // Nothing that's done here reaches the tray, ends the demonstration or writes a print.
+  claim never uses darkroom.send
+  claim never uses darkroom.insist_on
+  claim never uses darkroom.takes_over
+  claim never uses darkroom.switch_demonstration
+  claim never uses album.keep
+
   var zoom = Zoom.new()
   var spot = Spot { x: 120, y: 88 }
   var track = Track.row

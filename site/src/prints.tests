@@ -1,7 +1,8 @@
 import random
 import test_tabs { BoundingBox, BrowserTab, becomes_true, css, open_blank_tab, open_tab, wait }
 import ./helpers {
-  captions, exposures, is_within, notices, open_darkroom, open_demonstration, reload,
+  advice, captions, click_cell, curve, exposures, figure, labels, readout, is_within, notices,
+  open_darkroom, open_demonstration, reload,
 }
 import ./samples { key_of, measured, old_file, store }
 
@@ -12,6 +13,18 @@ test "the tutor's print is marked as the tutor's, and doesn't outlast a reload" 
   tab = open_demonstration()
   expect becomes_true(40s, () => not captions(tab).is_empty())
   expect captions(tab) == ["Tutor: Still 20 s"] and exposures(tab) == ["Exposure 100%"]
+
+  // The demonstration goes on to its next sheet while the print is measured.
+  developed = figure(tab, "Developed")
+  tab.click("Print 1: Tutor: Still 20 s")
+  expect labels(tab)[..3] == ["Tutor: Still 20 s", "100%", developed] and developed != "–"
+  measures = labels(tab) + readout(tab)
+  for key in ["n", "d", "+", "left", "right"] { tab.press(key) }
+  tab.click("Compare")
+  expect tab.is_visible("There's no other print on the line.")
+  expect figure(tab, "Developed") == developed
+  expect becomes_true(8s, () => advice(tab).starts_with("The enlarger is on."))
+  expect tab.is_checked(css("[role=switch]")) and labels(tab) + readout(tab) == measures
   reload(tab)
   expect captions(tab).is_empty()
 }
@@ -144,6 +157,12 @@ test "two tabs keep each other's prints, and one that can't be stored hangs with
   expect hangs(first, 3) and captions(first) == ["Hardly developed", "Still 2 s", "Still 1 s"]
   expect notices(first)
     .contains("couldn't store “Hardly developed”, so it won't be kept. Enlarge it and save it.")
+
+  // It can still be measured. This sheet had no light.
+  first.click("Print 3: Hardly developed")
+  expect labels(first) == ["Hardly developed", "0%", "–", "–"]
+  expect readout(first) == ["(120, 88)", "0 / 0"]
+  for which in [".light", ".silver"] { expect curve(first, which) == List.filled(240, 0) }
   reload(first)
   expect captions(first) == ["Still 2 s", "Still 1 s"]
 }
@@ -158,6 +177,36 @@ test "a print is the newest after a reload, even if the clock has been set back"
   reload(tab)
   expect captions(tab) == ["Hardly developed", "Still 8 s"] and tab.browser_messages().is_empty()
   expect exposures(tab) == ["Exposure 0%", "Not measured"]
+}
+
+test "a print's readings are its finished sheet's, after New sheet, a lost GPU and a reload" {
+  set_time_limit(40m)
+  tab = open_darkroom()
+  tab.press("e")
+  wait(500ms)
+  tab.press("d")
+  wait(3s)
+  tab.press("s")
+  expect becomes_true(10s, () => advice(tab).starts_with("The stop bath has reached everywhere"))
+  (exposure, developed) = (figure(tab, "Exposure"), figure(tab, "Developed"))
+  tab.press("n")
+  expect hangs(tab, 1)
+  wait(40ms)
+  expect figure(tab, "Developed") == "–" and exposures(tab) == ["Exposure {exposure}"]
+
+  tab.click(css(".print"))
+  expect labels(tab)[1..3] == [exposure, developed] and developed != "0%" and developed != "–"
+  click_cell(tab, "first", 54, 131)
+  light = curve(tab, ".light")
+  expect light[19..=34] == List.filled(16, 0) and 24 <= light[54] <= 27
+  measures = (labels(tab), readout(tab), light, curve(tab, ".silver"))
+  for interruption in ["lost GPU", "reload"] {
+    tab.click("Close")
+    if interruption == "reload" { reload(tab) } else { tab.lose_gpu(missing_for: 1m) }
+    tab.click(css(".print"))
+    click_cell(tab, "first", 54, 131)
+    expect (labels(tab), readout(tab), curve(tab, ".light"), curve(tab, ".silver")) == measures
+  }
 }
 
 // ## Seeing every print

@@ -27,7 +27,9 @@ pub table Track | label: Str | length: Int {
   column        | "Column"   | paper_rows
 }
 
-pub fn Track.place_of(self, spot: Spot) -> Int { if self is :row { spot.x } else { spot.y } }
+pub fn Track.place_of(self, spot: Spot) -> Int {
+  if self is :row { spot.x } else { spot.y }
+}
 
 // To the nearest whole percent, halves up. It's none for a share of nothing.
 pub fn percent_of(part: Int, whole: Int) -> Int? {

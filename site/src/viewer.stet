@@ -153,8 +153,11 @@ pub view Viewer(print: Print, edit zoom: Zoom, edit spot: Spot, track: Track, ..
 // These lie over the picture, and not in it, so they keep their size and are never saved.
 view Marks(spot: Spot, track: Track, zoom: Zoom) {
   (left, top) = mark_of(spot, zoom)
+
   if track is :row and is_in_frame(top) { <span class="track across" style.top="{top}%"></span> }
-  if track is :column and is_in_frame(left) { <span class="track down" style.left="{left}%"></span> }
+  if track is :column and is_in_frame(left) {
+    <span class="track down" style.left="{left}%"></span>
+  }
   if is_in_frame(left) and is_in_frame(top) {
     <span class="spot" style.left="{left}%" style.top="{top}%"></span>
   }
