@@ -170,11 +170,11 @@ dialog.light-table.alone { --across: 1; }
 .viewer .window { position: absolute; inset: 0; overflow: hidden; }
 .viewer canvas { position: absolute; max-width: none; height: auto; }
 
-/* The spot and its line are in black and white, so that they show on either. */
+/* The spot and its line are in black and white, so that they show on either. The red tells the spot from a key's ring. */
 .track { position: absolute; background: repeating-linear-gradient(var(--way), white 0 5px, black 0 10px); pointer-events: none; }
 .track.across { --way: to right; inset-inline: 0; height: 1px; margin-top: -0.5px; }
 .track.down { --way: to bottom; inset-block: 0; width: 1px; margin-left: -0.5px; }
-.spot { position: absolute; width: 15px; height: 15px; translate: -50% -50%; border: 2px solid white; border-radius: 50%; box-shadow: 0 0 0 2px black, inset 0 0 0 1px black; pointer-events: none; }
+.spot { position: absolute; width: 15px; height: 15px; translate: -50% -50%; border: 2px solid #f0401c; border-radius: 50%; box-shadow: 0 0 0 1.5px white, 0 0 0 3px black; pointer-events: none; }
 
 .readout { display: grid; grid-auto-flow: column; grid-auto-columns: minmax(0, 1fr); align-items: center; gap: 0.1rem 1.5rem; padding: 0.35rem 0.7rem; border: 1px solid var(--edge); border-radius: 0.5rem; font-variant-numeric: tabular-nums; white-space: nowrap; background: #0a0302; }
 .readout p { display: flex; align-items: center; gap: 0.5rem; margin: 0; line-height: 1.5rem; }
@@ -204,7 +204,7 @@ dialog.light-table.alone { --across: 1; }
 .plot { grid-area: plot; width: 100%; height: 0; min-height: 100%; overflow: visible; }
 .plot * { vector-effect: non-scaling-stroke; }
 .plot .rule { stroke: var(--edge); }
-.plot .mark { stroke: white; }
+.plot .mark { stroke: #ff6a47; stroke-width: 1.5; }
 .plot .dot { stroke: var(--ink); stroke-width: 9; stroke-linecap: round; }
 .plot .second .dot { stroke-width: 7; stroke-linecap: square; }
 
@@ -259,4 +259,9 @@ dialog.light-table.alone { --across: 1; }
 @media (max-width: 480px) {
   .light-table h2 { font-size: 1rem; }
   .light-table > header > button { padding-inline: 0.5rem; }
+}
+
+@media (max-width: 370px) {
+  .light-table h2 { display: none; }
+  .light-table .zoomable-buttons { flex: 1; }
 }

@@ -44,11 +44,11 @@ pub view Graph(laid: [Print], spot: Spot, edit track: Track) {
       for depth in [0, 25, 50, 75, 100] {
         <line class="rule" x1="0" x2={last} y1={depth} y2={depth}/>
       }
-      <line class="mark" x1={marked} x2={marked} y1="0" y2="100"/>
       for k, print in laid {
         readings = print.picture.readings else continue
         <Curves place={Place.all[k]} along={readings.along(@track, spot)} marked={marked}/>
       }
+      <line class="mark" x1={marked} x2={marked} y1="-7" y2="105"/>
     </svg>
     <div class="ends"><span>"0"</span><span>{title}</span><span>"{last}"</span></div>
   </section>

@@ -383,8 +383,10 @@ test "a phone shows both pictures and the readings, a tap moves the spot, and th
   set_time_limit(5m)
   (width, height) = each((390, 760), (760, 390), (320, 568))
   tab = open_two_in(width, height, true)
-  expect all_show(tab, ".viewer, .readout p, .light-table > header button")
+  expect all_show(tab, ".viewer, .readout p, .light-table > header button, .light-table h2")
     and are_the_same_size(tab)
+
+  expect not tab.overflows_horizontally(css(".light-table > header > *"))
 
   (left, top) = in_viewer(tab, "second", 36, 131)
   tab.finger_down(viewer("second"), left, top)
