@@ -10,7 +10,7 @@ with open_page() as tab:
     tab.click("Rock")
 
     # A count is the only read of this size.
-    tab.run("window.dooms = size => size >= 216 * 16")
+    tab.run("window.dooms = size => size >= 216 * 20")
     tab.expect("the darkroom started again", f"devices.length == 2 && {FRESH} == '0'")
     tab.click("Develop")
     tab.expect("developer was counted on the new GPU", f"{FRESH} != '0'")
