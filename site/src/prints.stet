@@ -101,9 +101,7 @@ fn hang(sheet: Finished, maker: Maker) {
   key = album.new_key()
   @drying.hang(:person, entry.caption, picture_of(entry, key))
   if not await album.keep(key, entry) {
-    warn(
-      "The browser couldn't store “{entry.caption}”, so it won't be kept. Enlarge it and save it."
-    )
+    warn("The browser couldn't store “{entry.caption}”, so it won't be kept. Open it and save it.")
   }
 }
 

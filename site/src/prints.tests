@@ -156,7 +156,7 @@ test "two tabs keep each other's prints, and one that can't be stored hangs with
   start_a_print(first, 100ms)
   expect hangs(first, 3) and captions(first) == ["Hardly developed", "Still 2 s", "Still 1 s"]
   expect notices(first)
-    .contains("couldn't store “Hardly developed”, so it won't be kept. Enlarge it and save it.")
+    .contains("couldn't store “Hardly developed”, so it won't be kept. Open it and save it.")
 
   // It can still be measured. This sheet had no light.
   first.click("Print 3: Hardly developed")
@@ -269,7 +269,7 @@ fn is_as_large(picture: BoundingBox, alone: BoundingBox) -> Bool {
   (picture.width - alone.width).abs() <= 8.5 and (picture.height - alone.height).abs() <= 6.5
 }
 
-test "thirty prints are as large as one, and the oldest can be enlarged without moving the tray" {
+test "thirty prints are as large as one, and the oldest can be opened without moving the tray" {
   set_time_limit(5m)
   alone = open_with_prints(short_captions(1), 1280, 800).bounding_box(css(".print canvas"))
   tab = open_with_prints(short_captions(30), 1280, 800)
