@@ -2,6 +2,7 @@
 // the whole tray, since it's the far corners that might be missed.
 import crc { crc32 }
 import ./cell { capacity }
+import ./hand { Tool }
 import ./picture
 import ./tally { Tally }
 import ./world { World }
@@ -130,4 +131,25 @@ test "a print that's rocked while it's stopped has the pixels that it always had
   world.run(150)
   world.finish()
   expect world.stage is :finished and world.print_checksum() == 2_544_595_687
+}
+
+test "a print that's painted, topped up and dripped on has the pixels that it always had" {
+  set_time_limit(15m)
+  var world = exposed()
+
+  // The jug floods the tray, so the second stroke of the brush brings no developer.
+  for (tool, steps) in [(Tool.brush, 36), (:jug, 24), (:dropper, 12), (:jug, 456), (:brush, 36)] {
+    world.obey(:choose(tool))
+    world.obey(:press(vec2(50, 60)))
+    for step in 0..steps {
+      world.obey(:move(vec2(F32(50 + step * 5 % 180), F32(60 + step % 100))))
+      world.step()
+      if step % 12 == 0 { world.obey(:counted(0, world.count())) }
+    }
+  }
+
+  expect world.tally.is_flooded()
+  world.obey(:choose(:rock))
+  world.finish()
+  expect world.stage is :finished and world.print_checksum() == 294_595_110
 }
