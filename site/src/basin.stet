@@ -6,8 +6,8 @@ import ./cell { Cell, Silver }
 import ./currents { Currents }
 import ./trade { total }
 import ./tray {
-  Stream, Tray, all_follow, developer_in, gets_light, gets_stream, is_balanced, is_blank, none_idle,
-  none_stopped_without_stop_bath, same_exposure,
+  Stream, Tray, all_follow, developer_in, gets_light, gets_stream, all_poured_off, is_blank,
+  none_idle, none_stopped_without_stop_bath, same_exposure,
 }
 
 pub const steps_per_second = 60
@@ -16,7 +16,7 @@ pub const rounds_per_step = 4
 // The tray's rules hold here too, so nothing can get around them by swapping it for another.
 pub type Basin { pub readonly tray: Tray, pub readonly currents: Currents, steps: Size = 0 }
   claim every method {
-    if is_balanced((old self).cells()) { is_balanced(@cells()) }
+    if (old self).tray.is_balanced() { @tray.is_balanced() }
   }
   claim every method { all_follow((old self).cells(), @cells()) }
   claim every method { none_stopped_without_stop_bath((old self).cells(), @cells()) }
@@ -24,7 +24,7 @@ pub type Basin { pub readonly tray: Tray, pub readonly currents: Currents, steps
     @tray.grid.width == old @tray.grid.width and @tray.grid.height == old @tray.grid.height
   }
   claim every method except [expose] { same_exposure((old self).cells(), @cells()) }
-  claim every method except [pour] {
+  claim every method except [pour, pour_off] {
     developer_in(@cells()) == developer_in((old self).cells())
       and total(@cells(), :stop) == total((old self).cells(), :stop)
   }
@@ -32,7 +32,7 @@ pub type Basin { pub readonly tray: Tray, pub readonly currents: Currents, steps
 pub spec fn Basin.cells(self) -> [Cell] { @tray.grid.cells.items() }
 
 pub fn Basin.new(width: Extent, height: Extent) -> Basin {
-  claim is_blank(result.cells()) and is_balanced(result.cells())
+  claim is_blank(result.cells()) and result.tray.is_balanced()
   claim result.tray.grid.width == width and result.tray.grid.height == height
 
   Basin { tray: Tray(width, height), currents: Currents(width, height) }
@@ -52,6 +52,14 @@ pub fn Basin.pour(edit self, stream: Stream) {
   }
 
   @tray.pour(stream)
+}
+
+// The currents go with the liquid.
+pub fn Basin.pour_off(edit self) {
+  claim all_poured_off((old self).cells(), @cells())
+
+  @tray.pour_off()
+  @currents = Currents(@tray.grid.width, @tray.grid.height)
 }
 
 pub fn Basin.step(edit self, tilt: Vec2, brush: Brush) {

@@ -130,3 +130,29 @@ test "no checkerboard grows in a tray that's held tipped toward a corner" {
     expect basin.checkering() < depth / 200
   }
 }
+
+// A strip that was in full swing when it was poured off.
+fn drained() -> Basin {
+  var basin = half_exposed()
+  basin.run(2, time => direction(time * 4.8) * vec2(1, 0))
+  expect basin.currents.velocities.at(36, 0).length() > 0.01
+  basin.pour_off()
+  basin
+}
+
+test "the film that's left goes on developing, and seeps into a halo" {
+  var basin = drained()
+  expect basin.percent_dark(24) < 5 and basin.percent_dark(60) < 5
+  basin.run(13, _ => Vec2.zero())
+  expect basin.percent_dark(23) == 0 and basin.percent_dark(24) > 70
+  expect 25 < basin.percent_dark(60) < 40
+}
+
+test "rocking does nothing at all to a tray that has been poured off" {
+  var still = drained(), rocked = drained()
+  expect still.currents.velocities.cells.items().all(velocity => velocity == Vec2.zero())
+  still.run(13, _ => Vec2.zero())
+  rocked.run(13, time => direction(time * 4.8) * vec2(1, 0))
+  expect rocked.tray.grid.cells.items() == still.tray.grid.cells.items()
+  expect rocked.tray.grid.cells.items().all(each => each.depth() == 0)
+}

@@ -106,6 +106,21 @@ pub fn Cell.pour(edit self, chemical: Chemical, amount: Amount) {
   }
 }
 
+// No liquid stands over the film, and all else is as it was.
+pub spec fn is_poured_off(before: Cell, after: Cell) -> Bool {
+  after.depth() == 0
+    and after.film == before.film
+    and after.exposure == before.exposure
+    and after.silver == before.silver
+    and after.is_stopped == before.is_stopped
+}
+
+pub fn Cell.pour_off(edit self) {
+  claim is_poured_off(old self, self)
+
+  (@bath, @stop) = (Developer {}, 0)
+}
+
 // ## Developing
 
 // Lifts a share of the film into the bath, and fills the film up again with what the bath holds.

@@ -58,3 +58,13 @@ test "a smooth gray comes up smoothly" {
   shades = List.filled_by(60, k => after(soaked(i32(14_000 + k * 100)), 7, 70).silver)
   expect every k in 1..60 { (shades[k] - shades[k - 1]).abs() < 400 }
 }
+
+test "pouring off takes every kind of liquid but the film, and a stopped cell stays stopped" {
+  var cell = after(soaked(full_exposure), 5, 100)
+  cell.pour(:stop_bath, 70)
+  before = cell
+  expect before.bath.fresh > 0 and before.bath.spent > 0 and before.film.spent > 0
+  cell.pour_off()
+  expect cell.bath == Developer {} and cell.stop == 0 and cell.film == before.film
+  expect after(cell, 10, whole).silver == before.silver
+}

@@ -3,17 +3,26 @@
 import graphics { Extent, Grid }
 import ./cell {
   Amount, Cell, Chemical, Share, Silver, can_darken, follows, full_exposure, is_poured,
-  is_stopped_by_stop_bath,
+  is_poured_off, is_stopped_by_stop_bath,
 }
 import ./trade { Current, Liquid, held, spreads_next_door, total, trade }
 
 // Each round of trades works out the new cells from the old, so the two grids take turns.
-pub type Tray { pub readonly grid: Grid<Cell>, spare: Grid<Cell> }
-  where grid.width == spare.width and grid.height == spare.height
-  // The tray always holds exactly one unit of spent developer for each unit of dark silver.
+// `spent_poured_off` is the spent developer that has left the tray from each cell. It comes to no
+// more than the paper's silver, which fits in 32 bits.
+pub type Tray {
+  pub readonly grid: Grid<Cell>,
+  spare: Grid<Cell>,
+  pub readonly spent_poured_off: Grid<i32>,
+}
+  where grid.width == spare.width == spent_poured_off.width
+    and grid.height == spare.height == spent_poured_off.height
+  // There's always exactly one unit of spent developer for each unit of dark silver, either in the
+  // tray or poured off.
   claim every method {
-    if is_balanced((old self).grid.cells.items()) { is_balanced(@grid.cells.items()) }
+    if (old self).is_balanced() { @is_balanced() }
   }
+  claim every method except [pour_off] { identical(@spent_poured_off, old @spent_poured_off) }
   // No cell ever fades, and none that has been stopped ever changes its shade.
   claim every method {
     all_follow((old self).grid.cells.items(), @grid.cells.items())
@@ -27,8 +36,8 @@ pub type Tray { pub readonly grid: Grid<Cell>, spare: Grid<Cell> }
   claim every method {
     none_stopped_without_stop_bath((old self).grid.cells.items(), @grid.cells.items())
   }
-  // Stop bath is neither made nor lost, once it has been poured.
-  claim every method except [pour] {
+  // Stop bath is neither made nor lost, from when it's poured in until it's poured off.
+  claim every method except [pour, pour_off] {
     total(@grid.cells.items(), :stop) == total((old self).grid.cells.items(), :stop)
   }
   // Only light changes how dark a cell may get.
@@ -41,15 +50,18 @@ pub type Tray { pub readonly grid: Grid<Cell>, spare: Grid<Cell> }
       cell.silver == (old self).grid.cells.items()[at].silver
     }
   }
-  // Only pouring adds developer, and all of it is either still fresh or has darkened silver.
-  claim every method except [pour] {
+  // Only pouring adds developer, and until it's poured off it's still fresh or has darkened silver.
+  claim every method except [pour, pour_off] {
     developer_in(@grid.cells.items()) == developer_in((old self).grid.cells.items())
   }
 
 spec fn silver_in(cells: [Cell]) -> Int { cells.sum(cell => cell.silver) }
 pub spec fn developer_in(cells: [Cell]) -> Int { total(cells, :fresh) + silver_in(cells) }
 
-pub spec fn is_balanced(cells: [Cell]) -> Bool { total(cells, :spent) == silver_in(cells) }
+pub spec fn Tray.is_balanced(self) -> Bool {
+  total(@grid.cells.items(), :spent) + @spent_poured_off.cells.items().sum(amount => amount)
+    == silver_in(@grid.cells.items())
+}
 
 pub spec fn all_follow(before: [Cell], after: [Cell]) -> Bool {
   after.size == before.size and every at, cell in after { follows(before[at], cell) }
@@ -79,11 +91,11 @@ pub spec fn none_idle(before: [Cell], after: [Cell]) -> Bool {
 }
 
 pub fn Tray.new(width: Extent, height: Extent) -> Tray {
-  claim developer_in(result.grid.cells.items()) == 0 and is_balanced(result.grid.cells.items())
+  claim developer_in(result.grid.cells.items()) == 0 and result.is_balanced()
   claim is_blank(result.grid.cells.items())
 
   dry = Grid.filled(width, height, Cell())
-  Tray { grid: dry, spare: dry }
+  Tray { grid: dry, spare: dry, spent_poured_off: Grid.filled(width, height, i32(0)) }
 }
 
 // Each cell gets just the light that falls on it, and none is stopped by it.
@@ -136,6 +148,17 @@ pub fn Tray.pour(edit self, stream: Stream) {
 
   @grid.update((x, y, edit cell) => cell.pour(stream.chemical, stream.amount_at(i32(x), i32(y))))
   proof cell_by_cell((old self).grid.cells.items(), @grid.cells.items(), :spent, -1)
+}
+
+pub spec fn all_poured_off(before: [Cell], after: [Cell]) -> Bool {
+  after.size == before.size and every at, cell in after { is_poured_off(before[at], cell) }
+}
+
+pub fn Tray.pour_off(edit self) {
+  claim all_poured_off((old self).grid.cells.items(), @grid.cells.items())
+
+  @spent_poured_off.update((x, y, edit amount) => { amount += @grid.at(x, y).bath.spent })
+  @grid.update((_, _, edit cell) => cell.pour_off())
 }
 
 pub fn Tray.flow(edit self, currents: Grid<Current>) {

@@ -9,6 +9,7 @@ type Row = i32 where 0 <= it < height
 type Step =
   | expose(Silver)
   | pour(Chemical, Column, Row, Amount)
+  | pour_off
   | flow(Speed, Speed)
   | develop(Share)
 
@@ -16,6 +17,7 @@ fn Tray.take_step(edit self, step: Step) {
   match step {
     :expose(light) => @expose(Grid.filled(width, height, light))
     :pour(chemical, x, y, amount) => @pour(Stream { chemical, x, y, radius: 2, amount })
+    :pour_off => @pour_off()
     :flow(right, down) => @flow(Grid.filled(width, height, Current { right, down }))
     :develop(stirring) => @develop(Grid.filled(width, height, stirring), 0)
   }
@@ -24,13 +26,19 @@ fn Tray.take_step(edit self, step: Step) {
 fn Tray.sum(self, part: fn(Cell) -> Int) -> Int { @grid.cells.items().sum(part) }
 
 test "every unit that's poured is accounted for, whatever is done" (steps: List<Step>) {
-  var tray = Tray(width, height), poured = 0
+  var tray = Tray(width, height), poured = 0, spent_gone = 0
   for step in steps {
     fresh_before = tray.sum(each => each.fresh())
+    if step is :pour_off {
+      poured -= tray.sum(each => each.bath.fresh + each.bath.spent)
+      spent_gone += tray.sum(each => each.bath.spent)
+    }
+
     tray.take_step(step)
     if step is :pour(..) { poured += tray.sum(each => each.fresh()) - fresh_before }
 
-    expect tray.sum(each => each.spent()) == tray.sum(each => each.silver)
+    expect tray.spent_poured_off.cells.items().sum(amount => amount) == spent_gone
+    expect tray.sum(each => each.spent()) + spent_gone == tray.sum(each => each.silver)
     expect tray.sum(each => each.fresh() + each.spent()) == poured
   }
 }

@@ -18,7 +18,7 @@ import ./sheet { Sheet }
 import ./tally { Tally }
 import ./trade { total }
 import ./tray {
-  all_follow, developer_in, is_balanced, is_blank, none_idle, none_stopped_without_stop_bath,
+  all_follow, developer_in, is_blank, none_idle, none_stopped_without_stop_bath,
   same_exposure,
 }
 
@@ -80,9 +80,10 @@ pub type World {
   claim every pub method {
     if old @flood?.chemical == :stop_bath and @stage is :wet { @flood?.chemical == :stop_bath }
   }
-  // The tray always holds exactly one unit of spent developer for each unit of dark silver.
+  // There's always exactly one unit of spent developer for each unit of dark silver, either in the
+  // tray or poured off.
   claim every method {
-    if is_balanced((old self).cells()) { is_balanced(@cells()) }
+    if (old self).basin.tray.is_balanced() { @basin.tray.is_balanced() }
   }
   // For as long as a sheet is in the tray, no cell fades and no stopped cell changes its shade.
   claim every method {
@@ -110,7 +111,7 @@ pub type World {
 spec fn World.cells(self) -> [Cell] { @basin.cells() }
 
 pub fn World.new(seed: Int) -> World {
-  claim is_blank(result.cells()) and is_balanced(result.cells())
+  claim is_blank(result.cells()) and result.basin.tray.is_balanced()
 
   World {
     arrangement: Arrangement(seed),
@@ -124,7 +125,7 @@ pub fn World.new(seed: Int) -> World {
 
 // A fresh sheet under another world's things and ink. `ink` is empty if there never was any.
 pub fn World.restored(take arrangement: Arrangement, ink: [F32]) -> World {
-  claim is_blank(result.cells()) and is_balanced(result.cells())
+  claim is_blank(result.cells()) and result.basin.tray.is_balanced()
 
   var world = World(0)
   arrangement.put_down()
