@@ -7,6 +7,7 @@ pub table Treatment | label: Str {
   still             | "Still"
   rocked            | "Rocked"
   brushed           | "Brushed"
+  drained           | "Drained"
 }
 
 // How far the tray has lately swung, and the brush has swept over the paper. Both fade with time.
@@ -24,7 +25,7 @@ pub fn Motion.treatment(self) -> Treatment {
 }
 
 // The steps that were spent on each treatment.
-pub type Handling { steps: [Int; 3] = [0; 3] }
+pub type Handling { steps: [Int; 4] = [0; 4] }
 
 pub fn Handling.new() -> Handling { Handling {} }
 
@@ -32,7 +33,8 @@ pub fn Handling.add_step(edit self, treatment: Treatment) { @steps[Int(treatment
 
 pub fn Handling.seconds(self) -> Int { @steps.sum() / steps_per_second }
 
-// Such as "Rocked 12 s · Still 3 s". The longest comes first, and any under a second is left out.
+// Such as "Rocked 12 s · Still 3 s". The longest comes first, a tie goes by the table's order, and
+// any under a second is left out.
 pub fn Handling.summary(self) -> Text {
   parts = Treatment.all
     .filter(treatment => @steps[Int(treatment)] >= steps_per_second)
@@ -41,6 +43,10 @@ pub fn Handling.summary(self) -> Text {
   if parts.is_empty() { "Hardly developed" } else { parts.join(" · ") }
 }
 
-expect Handling { steps: [200, 730, 59] }.summary() == "Rocked 12 s · Still 3 s"
-expect Handling { steps: [200, 730, 59] }.seconds() == 16
+expect Handling { steps: [200, 730, 59, 0] }.summary() == "Rocked 12 s · Still 3 s"
+expect Handling { steps: [200, 730, 59, 0] }.seconds() == 16
+expect Handling { steps: [200, 0, 0, 730] }.summary() == "Drained 12 s · Still 3 s"
+expect Handling { steps: [200, 0, 0, 730] }.seconds() == 15
+expect Handling { steps: [200, 0, 0, 59] }.summary() == "Still 3 s"
+expect Handling { steps: [60; 4] }.summary() == "Still 1 s · Rocked 1 s · Brushed 1 s · Drained 1 s"
 expect Handling().summary() == "Hardly developed"

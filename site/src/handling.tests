@@ -53,3 +53,18 @@ test "a hand that goes to and fro rocks the tray or brushes the paper, without a
   // It may take a third of a second to get going.
   expect world.handling.steps[Int(expected)] >= 100
 }
+
+test "rocking a drained tray counts as drained, and doesn't carry over into the next developer" {
+  set_time_limit(5m)
+  var world = World(1)
+  world.use(:jug, 1, _ => vec2(144, 108))
+  world.use(:rock, 30, _ => vec2(270, 108))
+  expect world.treatment() is :rocked
+  world.obey(:pour_off)
+  world.use(:rock, 90, time => vec2(144 + sin(time * 4) * 90, 108))
+
+  // The tray comes level before the jug is poured.
+  world.use(:rock, 30, _ => vec2(144, 108))
+  world.use(:jug, 60, _ => vec2(144, 108))
+  expect world.handling.summary() == "Drained 2 s · Still 1 s" and world.handling.seconds() == 3
+}

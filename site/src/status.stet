@@ -46,7 +46,7 @@ pub fn Status.advice(self) -> Str {
     :wet if @shows_dye =>
       "This is the liquid that touches the paper: teal is fresh, and pink is spent."
     :wet if @tool is :dropper => "Each drop of stop bath freezes a patch, while the rest goes on."
-    :wet if @percent_exposed == 0 =>
+    :wet if @percent_exposed == 0 and @treatment is not :drained =>
       "No light reached this paper, so it will stay white. Try a new sheet."
     :wet if @treatment is :still and @seconds < 6 =>
       "The developer is soaking in. Press each side in turn to rock the tray, or leave it be."
@@ -58,4 +58,5 @@ table lesson(treatment: Treatment) -> Str {
   :still   => "Left still, dark areas starve. Their edges borrow from the pale areas, and halos grow."
   :rocked  => "Rocking sweeps spent developer away, so every part darkens evenly."
   :brushed => "Each bristle scrubs in fresh developer, and leaves a streak."
+  :drained => "Only the film is left on the paper, and rocking can't refresh it."
 }

@@ -33,3 +33,17 @@ test "while stop bath spreads, the advice says that the rest of the paper goes o
       == "Wherever the stop bath reaches, the picture is frozen. The rest goes on darkening."
   }
 }
+
+test "only the stop bath's, the dye's and the dropper's advice come before a drained tray's" {
+  (percent_exposed, seconds) = (each(0, 100), each(0, 20))
+  drained = Status { stage: :wet, tool: :rock, treatment: :drained, percent_exposed, seconds }
+  for tool in [Tool.rock, :brush, :jug] {
+    expect Status { ..drained, tool }.advice()
+      == "Only the film is left on the paper, and rocking can't refresh it."
+  }
+
+  expect Status { ..drained, flooding: :stop_bath }.advice().starts_with("Wherever the stop bath")
+  expect Status { ..drained, shows_dye: true }.advice().starts_with("This is the liquid")
+  expect Status { ..drained, tool: :dropper }.advice().starts_with("Each drop of stop bath")
+  expect Status { ..drained, stage: :finished }.advice().starts_with("The stop bath has reached")
+}

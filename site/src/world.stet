@@ -18,7 +18,7 @@ import ./sheet { Sheet }
 import ./tally { Tally }
 import ./trade { total }
 import ./tray {
-  all_follow, developer_in, is_blank, none_idle, none_stopped_without_stop_bath,
+  all_follow, all_poured_off, developer_in, is_blank, none_idle, none_stopped_without_stop_bath,
   same_exposure,
 }
 
@@ -38,6 +38,7 @@ pub type Command =
   | clear
   | switch_enlarger
   | flood(Chemical)
+  | pour_off
   | keep_rocking(Bool)
   | show_dye(Bool)
   | new_sheet
@@ -61,6 +62,7 @@ pub type World {
   pub readonly brush: Brush = Brush {},
   pub readonly jug: Jug = Jug {},
   pub readonly flood: Flood? = none,
+  is_drained: Bool = false,
   motion: Motion = Motion {},
   pub readonly handling: Handling,
   pub readonly tally: Tally = Tally {},
@@ -137,11 +139,27 @@ pub fn World.restored(take arrangement: Arrangement, ink: [F32]) -> World {
 // ## Commands
 
 pub fn World.obey(edit self, command: Command) {
-  // Only time changes what's in the tray, unless the person asks for a new sheet.
+  // Only time changes what's in the tray, unless the person asks for a new sheet or pours it off.
   claim if command is :new_sheet {
     @sheet_number > old @sheet_number and @stage is :dry and is_blank(@cells())
   } else {
-    @sheet_number == old @sheet_number and identical(@basin, old @basin)
+    @sheet_number == old @sheet_number and (command is :pour_off or identical(@basin, old @basin))
+  }
+
+  // Pour off leaves just the film, and touches nothing but the liquid. It works on a print that's
+  // developing, except during a flood, and at any other time it does nothing.
+  claim if command is :pour_off {
+    if old (@stage is :wet and @flood is none) {
+      all_poured_off((old self).cells(), @cells()) and identical(self, World {
+        ..old self,
+        basin: @basin,
+        bubbles: @bubbles,
+        motion: @motion,
+        is_drained: true,
+      })
+    } else {
+      identical(self, old self)
+    }
   }
 
   // A print is finished by a full count of its own sheet, and by nothing else.
@@ -170,6 +188,7 @@ pub fn World.obey(edit self, command: Command) {
     :clear => @clear()
     :switch_enlarger => @switch_enlarger()
     :flood(chemical) => @start_flood(chemical)
+    :pour_off => @pour_off()
     :keep_rocking(is_on) => @keeps_rocking = is_on
     :show_dye(is_on) => @shows_dye = is_on
     :new_sheet => @start_new_sheet()
@@ -245,6 +264,15 @@ fn World.start_flood(edit self, chemical: Chemical) {
   @flood = Flood(chemical)
 }
 
+// This too may be asked for at the wrong time.
+fn World.pour_off(edit self) {
+  if @stage is not :wet or @flood is not none { return }
+  @basin.pour_off()
+  @bubbles = bubbles.none_yet()
+  @motion = Motion {}
+  @is_drained = true
+}
+
 fn World.record_light(edit self) {
   amount = @enlarger.take_light()
   if amount > 0 { @sheet.expose(@arrangement.things, amount) }
@@ -260,6 +288,7 @@ fn World.start_new_sheet(edit self) {
   @tally = Tally {}
   @sheet_number += 1
   @flood = none
+  @is_drained = false
   @keeps_rocking = false
   @stage = :dry
   @choose(:arrange)
@@ -299,7 +328,9 @@ pub fn World.step(edit self) {
   @enlarger.step()
   @brush.follow(@hand.at, @hand.tool is :brush, @hand.is_down)
   tilt = @tilt.mix(@wanted_tilt(), 0.12)
-  @motion.follow(tilt - @tilt, @brush)
+
+  // A drained tray has nothing to set sloshing.
+  if not @is_drained { @motion.follow(tilt - @tilt, @brush) }
   @tilt = tilt
   pouring = @next_pouring()
   @jug.follow(pouring)
@@ -346,6 +377,7 @@ fn World.pour(edit self, pouring: Pouring) {
   stream = pouring.stream() else return
   if @stage is :dry { @wet_the_paper() }
   @basin.pour(stream)
+  if stream.chemical is :developer { @is_drained = false }
   if @steps % pouring.spout.steps_per_bubble == 0 {
     bubbles.churn(edit @bubbles, pouring.at, @steps)
   }
@@ -354,7 +386,9 @@ fn World.pour(edit self, pouring: Pouring) {
 // An F32 would lose its fractions after hours, so this starts again every hour.
 pub fn World.seconds(self) -> F32 { F32(@steps % (3600 * steps_per_second)) / steps_per_second }
 
-pub fn World.treatment(self) -> Treatment { @motion.treatment() }
+pub fn World.treatment(self) -> Treatment {
+  if @is_drained { :drained } else { @motion.treatment() }
+}
 
 fn World.wanted_tilt(self) -> Vec2 {
   if @stage is :dry { return Vec2.zero() }

@@ -180,3 +180,64 @@ test "a brush brings developer to dry paper, but not to a full tray" {
   world.run(2)
   expect world.basin.tray.grid.at(200, 160).fresh() == 0
 }
+
+// ## Pouring off
+
+// The jug is still in the hand, and has made bubbles.
+fn puddled() -> World {
+  var world = World(1)
+  world.obey_all([:choose(:jug), :press(vec2(144, 108))])
+  world.run(6)
+  world.obey(:release)
+  world
+}
+
+fn World.standing(self) -> Int { @basin.tray.grid.cells.items().sum(each => each.depth()) }
+
+test "Pour off takes the liquid and its bubbles at once, and leaves the tool and the switches" {
+  var world = puddled()
+  world.obey_all([:choose(:dropper), :press(vec2(200, 60)), :keep_rocking(true), :show_dye(true)])
+  world.step()
+  expect world.bubbles.items().any(bubble => bubble.life > 0) and world.loss_by(:pour_off) is none
+
+  world.obey(:pour_off)
+  expect world.standing() == 0 and world.bubbles.items().all(bubble => bubble.life == 0)
+  expect world.basin.tray.grid.at(144, 108).fresh() > 0
+  expect world.basin.tray.grid.at(200, 60).is_stopped
+  expect world.hand.is_using(:dropper) and world.keeps_rocking and world.shows_dye
+}
+
+test "Pour off does nothing to dry paper, during either flood or to a finished print" {
+  var dry = World(1)
+  dry.obey(:pour_off)
+  expect dry.stage is :dry and dry.treatment() is :still
+  for command in [Command.flood(:developer), :flood(:stop_bath), :counted(0, all_stopped)] {
+    var world = puddled()
+    before = world.standing()
+    world.obey_all([command, :pour_off])
+    expect world.standing() == before > 0 and world.treatment() is :still
+  }
+}
+
+test "a tray stays drained until developer lands in it, or there's a new sheet" {
+  set_time_limit(2m)
+  (inside, beside) = (vec2(60, 60), vec2(-5, 60))
+  cases: List<(List<Command>, Bool)> = [
+    ([:choose(:rock), :press(inside)], true),
+    ([:keep_rocking(true)], true),
+    ([:choose(:dropper), :press(inside)], true),
+    ([:flood(:stop_bath)], true),
+    ([:choose(:jug), :press(beside)], true),
+    ([:choose(:brush), :press(beside)], true),
+    ([:choose(:jug), :press(inside)], false),
+    ([:choose(:brush), :press(inside)], false),
+    ([:flood(:developer)], false),
+    ([:new_sheet], false),
+  ]
+  for (commands, is_drained) in cases {
+    var world = puddled()
+    world.obey_all([Command.pour_off][..] + commands)
+    world.run(3)
+    expect (world.treatment() is :drained) == is_drained
+  }
+}
