@@ -141,7 +141,7 @@ task play {
     }
 
     if world.stage is not :dry and not report.running {
-      report(world.sheet_number, tally.count_rows(world.basin.tray.grid))
+      report(world.sheet_number, world.count_rows())
     }
 
     backup.keep(world)

@@ -24,7 +24,7 @@ fn finished(steps_of_light: Int, is_rocked: Bool) -> World {
   world.obey(:flood(:stop_bath))
   while world.stage is :wet {
     run(edit world, 12)
-    world.obey(:counted(0, tally.add_up(tally.count_rows(world.basin.tray.grid).items())))
+    world.obey(:counted(0, tally.add_up(world.count_rows().items())))
   }
 
   world

@@ -12,7 +12,7 @@ pub view Ledger() {
       figure="{@status.seconds / 60}:{(@status.seconds % 60).zero_pad(2)}"
     />
     <Entry label="Fresh developer" figure={@status.tally.fresh.with_commas()}/>
-    <Entry label="Spent developer" figure={@status.tally.spent.with_commas()}/>
+    <Entry label="Spent developer" figure={@status.tally.spent_in_all().with_commas()}/>
     <Entry label="Darkened silver" figure={@status.tally.silver.with_commas()}/>
     <Entry label="Developed" figure={percent_or_dash(@status.tally.percent_developed())}/>
     <Entry label="Stopped" figure="{@status.tally.percent_stopped()}%"/>

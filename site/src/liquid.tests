@@ -53,9 +53,7 @@ fn World.expect_ripples_and_no_mesh(self) {
 fn World.run(edit self, steps: Int) {
   for step in 0..steps {
     @step()
-    if step % 12 == 0 {
-      @obey(:counted(0, tally.add_up(tally.count_rows(@basin.tray.grid).items())))
-    }
+    if step % 12 == 0 { @obey(:counted(0, tally.add_up(@count_rows().items()))) }
   }
 }
 

@@ -11,7 +11,7 @@ fn World.run(edit self, steps: Int) {
   for _ in 0..steps { @step() }
 }
 
-fn World.count(self) -> Tally { tally.add_up(tally.count_rows(@basin.tray.grid).items()) }
+fn World.count(self) -> Tally { tally.add_up(@count_rows().items()) }
 fn World.depth_at(self, x: Int, y: Int) -> Int { @basin.tray.grid.at(x, y).depth() }
 
 fn exposed() -> World {
@@ -45,7 +45,7 @@ fn World.expect_to_finish(edit self) {
 
   // Nothing anywhere in the tray darkens afterward, even under more developer.
   finished = @count()
-  expect finished.silver == finished.spent > 0
+  expect finished.silver == finished.spent_in_all() > 0
   @obey(:flood(:developer))
   @run(20)
   expect @count().silver == finished.silver
@@ -101,6 +101,25 @@ test "a flood of stop bath finishes a tray that's full to the brim" {
   for _ in 0..9 { world.pour_jug() }
   expect world.count().fresh > columns * rows * capacity * 9 / 10
   expect world.basin.tray.grid.cells.items().count(each => each.bath.fresh == capacity) > 100
+  world.expect_to_finish()
+}
+
+test "a flood of stop bath finishes a tray that's drained, which has lost none of its count" {
+  set_time_limit(15m)
+  var world = exposed()
+  world.obey(:keep_rocking(true))
+  world.pour_jug()
+  world.run(150)
+  before = world.count()
+  world.obey(:pour_off)
+  after = world.count()
+  expect after.fresh == world.basin.tray.grid.cells.items().sum(each => each.film.fresh)
+  expect after.spent == world.basin.tray.grid.cells.items().sum(each => each.film.spent)
+  expect after.spent < before.spent and after.spent_in_all() == before.spent == after.silver
+
+  world.obey(:press(vec2(0, 0)))
+  world.run(30)
+  expect world.count().silver > after.silver
   world.expect_to_finish()
 }
 

@@ -9,33 +9,47 @@ import ./readings { percent_of }
 part tally_proof
 
 // The GPU adds up each row, which fits in 32 bits, and the page adds up the rows.
-// `stopped` counts cells of the paper.
+// `stopped` counts cells of the paper. `fresh` and `spent` are what's in the tray.
 pub data RowTally {
   fresh: i32 = 0,
   spent: i32 = 0,
+  spent_poured_off: i32 = 0,
   silver: i32 = 0,
   light: i32 = 0,
   stopped: i32 = 0,
 }
 
-pub data Tally { fresh: Int = 0, spent: Int = 0, silver: Int = 0, light: Int = 0, stopped: Int = 0 }
-
-pub fn count_rows(cells: Grid<Cell>) -> gpu.Buffer<RowTally> {
-  claim is_count_of(result.items(), cells)
-
-  gpu.Buffer.filled_by(rows, y => count_row(cells, y))
+pub data Tally {
+  fresh: Int = 0,
+  spent: Int = 0,
+  spent_poured_off: Int = 0,
+  silver: Int = 0,
+  light: Int = 0,
+  stopped: Int = 0,
 }
 
-inline fn count_row(cells: Grid<Cell>, y: Int) -> RowTally {
+pub fn count_rows(cells: Grid<Cell>, spent_poured_off: Grid<i32>) -> gpu.Buffer<RowTally> {
+  claim is_count_of(result.items(), cells)
+  claim every y, row in result.items() {
+    row.spent_poured_off == sum_of_row(spent_poured_off, y, columns)
+  }
+
+  gpu.Buffer.filled_by(rows, y => count_row(cells, spent_poured_off, y))
+}
+
+inline fn count_row(cells: Grid<Cell>, spent_poured_off: Grid<i32>, y: Int) -> RowTally {
   claim counts_row(result, cells, y, columns)
+  claim result.spent_poured_off == sum_of_row(spent_poured_off, y, columns)
 
   var row = RowTally {}
   for x in 0..columns {
     invariant counts_row(row, cells, y, x)
+    invariant row.spent_poured_off == sum_of_row(spent_poured_off, y, x)
 
     cell = cells.at(x, y)
     row.fresh += cell.fresh()
     row.spent += cell.spent()
+    row.spent_poured_off += spent_poured_off.at(x, y)
     row.silver += cell.silver
     row.light += cell.exposure
     if cell.is_stopped and is_on_paper(x, y) { row.stopped += 1 }
@@ -55,6 +69,10 @@ spec fn counts_row(row: RowTally, cells: Grid<Cell>, y: Int, width: Size) -> Boo
     and row.silver == range_list(0, width).sum(x => cells.at(x, y).silver)
     and row.light == range_list(0, width).sum(x => cells.at(x, y).exposure)
     and row.stopped == stopped_in_row(cells, y, width)
+}
+
+spec fn sum_of_row(amounts: Grid<i32>, y: Int, width: Size) -> Int {
+  range_list(0, width).sum(x => amounts.at(x, y))
 }
 
 spec fn stopped_in_row(cells: Grid<Cell>, y: Int, width: Size) -> Int {
@@ -80,11 +98,15 @@ pub fn add_up(counted: [RowTally]) -> Tally {
   Tally {
     fresh: counted.sum(row => row.fresh),
     spent: counted.sum(row => row.spent),
+    spent_poured_off: counted.sum(row => row.spent_poured_off),
     silver: counted.sum(row => row.silver),
     light: counted.sum(row => row.light),
     stopped: counted.sum(row => row.stopped),
   }
 }
+
+// All that the sheet has used, whether or not it's still in the tray.
+pub fn Tally.spent_in_all(self) -> Int { @spent + @spent_poured_off }
 
 // This is 100 only when every cell of the paper has been stopped.
 pub fn Tally.percent_stopped(self) -> Int {

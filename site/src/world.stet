@@ -15,7 +15,7 @@ import ./picture { keeps_what_is_stopped }
 import ./pouring { Flood, Pouring }
 import ./rocking
 import ./sheet { Sheet }
-import ./tally { Tally }
+import ./tally { RowTally, Tally }
 import ./trade { total }
 import ./tray {
   all_follow, all_poured_off, developer_in, is_blank, none_idle, none_stopped_without_stop_bath,
@@ -385,6 +385,10 @@ fn World.pour(edit self, pouring: Pouring) {
 
 // An F32 would lose its fractions after hours, so this starts again every hour.
 pub fn World.seconds(self) -> F32 { F32(@steps % (3600 * steps_per_second)) / steps_per_second }
+
+pub fn World.count_rows(self) -> gpu.Buffer<RowTally> {
+  tally.count_rows(@basin.tray.grid, @basin.tray.spent_poured_off)
+}
 
 pub fn World.treatment(self) -> Treatment {
   if @is_drained { :drained } else { @motion.treatment() }
