@@ -16,7 +16,7 @@ import ./picture
 import ./prints { Finished }
 import ./readings
 import ./status { Status }
-import ./tally { RowTally }
+import ./tally { RowTally, Tally }
 import ./tutor { Tutor }
 import ./world { Command, Loss, World }
 
@@ -141,7 +141,7 @@ task play {
     }
 
     if world.stage is not :dry and not report.running {
-      report(world.sheet_number, world.count_rows())
+      report(world.sheet_number, world.pour_offs, world.count_rows())
     }
 
     backup.keep(world)
@@ -241,11 +241,11 @@ fn agrees_to(loss: Loss) -> Bool {
 }
 
 // Reads a count back from the GPU without holding up a frame, and then rests before the next.
-action report(sheet_number: Int, rows: gpu.Buffer<RowTally>) {
+action report(sheet_number: Int, pour_offs: Int, rows: gpu.Buffer<RowTally>) {
   skip if running
 
   counted = await device.read_back(rows) else return
-  request(:counted(sheet_number, tally.add_up(counted)))
+  request(:counted(sheet_number, Tally { ..tally.add_up(counted), pour_offs }))
   await sleep(200ms)
 }
 

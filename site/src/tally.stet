@@ -19,6 +19,7 @@ pub data RowTally {
   stopped: i32 = 0,
 }
 
+// `pour_offs` is how many times the tray had been poured off when it was counted.
 pub data Tally {
   fresh: Int = 0,
   spent: Int = 0,
@@ -26,6 +27,7 @@ pub data Tally {
   silver: Int = 0,
   light: Int = 0,
   stopped: Int = 0,
+  pour_offs: Int = 0,
 }
 
 pub fn count_rows(cells: Grid<Cell>, spent_poured_off: Grid<i32>) -> gpu.Buffer<RowTally> {

@@ -63,6 +63,7 @@ pub type World {
   pub readonly jug: Jug = Jug {},
   pub readonly flood: Flood? = none,
   is_drained: Bool = false,
+  pub readonly pour_offs: Int = 0,
   motion: Motion = Motion {},
   pub readonly handling: Handling,
   pub readonly tally: Tally = Tally {},
@@ -156,6 +157,7 @@ pub fn World.obey(edit self, command: Command) {
         bubbles: @bubbles,
         motion: @motion,
         is_drained: true,
+        pour_offs: @pour_offs,
       })
     } else {
       identical(self, old self)
@@ -271,6 +273,7 @@ fn World.pour_off(edit self) {
   @bubbles = bubbles.none_yet()
   @motion = Motion {}
   @is_drained = true
+  @pour_offs += 1
 }
 
 fn World.record_light(edit self) {
@@ -288,7 +291,7 @@ fn World.start_new_sheet(edit self) {
   @tally = Tally {}
   @sheet_number += 1
   @flood = none
-  @is_drained = false
+  (@is_drained, @pour_offs) = (false, 0)
   @keeps_rocking = false
   @stage = :dry
   @choose(:arrange)
@@ -410,12 +413,16 @@ fn World.next_pouring(edit self) -> Pouring? {
   if @hand.is_using(:dropper) { return Pouring { spout: :dropper, at: @hand.at } }
 
   // A brush brings its own developer to dry paper. In a full tray that would only make waves.
-  if @hand.is_using(:brush) and not @tally.is_flooded() {
+  if @hand.is_using(:brush) and not @is_flooded() {
     return Pouring { spout: :brush, at: @brush.at }
   }
 
   none
 }
+
+// A count from before the last Pour off is of liquid that has gone, even if it has only just come
+// back from the GPU.
+fn World.is_flooded(self) -> Bool { @tally.pour_offs == @pour_offs and @tally.is_flooded() }
 
 fn World.wet_the_paper(edit self) {
   proved require @stage is :dry

@@ -241,3 +241,24 @@ test "a tray stays drained until developer lands in it, or there's a new sheet" 
     expect (world.treatment() is :drained) == is_drained
   }
 }
+
+test "a brush brings developer as soon as a full tray is poured off, until it's full again" {
+  full = Tally { fresh: 11_000_000_000 }
+  var world = puddled()
+  world.obey_all([:counted(0, full), :pour_off, :choose(:brush), :press(vec2(60, 60))])
+  world.step()
+  expect world.basin.tray.grid.at(60, 60).fresh() > 0
+
+  // This count was on its way back when the tray was poured off.
+  world.obey_all([:counted(0, full), :release])
+  world.step()
+  world.obey(:press(vec2(200, 160)))
+  world.step()
+  expect world.basin.tray.grid.at(200, 160).fresh() > 0
+
+  world.obey_all([:counted(0, Tally { ..full, pour_offs: 1 }), :release])
+  world.step()
+  world.obey(:press(vec2(60, 160)))
+  world.run(2)
+  expect world.basin.tray.grid.at(60, 160).fresh() == 0
+}
