@@ -98,7 +98,9 @@ h1 { margin: 0.6rem 0 0; font-size: 1.6rem; font-weight: 500; line-height: 1.1; 
 
 /* Where there's no room beside a tool's icon, its name goes under it. A finger gets no tooltip. */
 @media (max-width: 960px) {
+  main > footer { gap: 0.3rem; }
   .group { flex: auto; max-width: 16rem; }
+  .group:has(> :only-child) { flex-grow: 0.3; }
   .group .control { flex: auto; flex-direction: column; gap: 0.1rem; height: auto; padding: 0.3rem 0.1rem; font-size: 0.7rem; }
   .group .control svg { font-size: 1rem; }
 }

@@ -337,11 +337,11 @@ test "a phone shows the name of every tool" {
   tab.set_gpu_drawing(false)
   for (key, names) in [
     ("n", "Move Draw Brush Jug Leaf Key Shuffle Clear"),
-    ("d", "Rock Brush Jug Dropper Keep rocking Dye"),
+    ("d", "Rock Brush Jug Dropper Keep rocking Dye Pour off"),
   ] {
     tab.press(key)
     wait(40ms)
-    for (width, height) in [(390, 760), (320, 568)] {
+    for (width, height) in [(390, 760), (760, 390), (320, 568)] {
       tab.resize(width, height)
       expect tab.texts(css(".group .control span")).join(" ") == names
       expect not tab.overflows_horizontally(css("main > footer, .group, .group .control"))

@@ -18,6 +18,7 @@ table Control  | label: Str     | keys: Str | icon: icons.Drawing   | tip: Str {
   dropper      | "Dropper"      | "6"       | icons.pipette         | "Hold to drip stop bath on one place"
   keep_rocking | "Keep rocking" | "r"       | icons.waves           | "Have the tray rock by itself"
   dye          | "Dye"          | "v"       | icons.eye             | "Color the developer by how spent it is"
+  pour_off     | "Pour off"     | "p"       | icons.droplet_off     | "Tip out all the liquid but the film"
   expose       | "Expose"       | "e"       | icons.lightbulb       | "Switch the enlarger on or off"
   develop      | "Develop"      | "d"       | icons.flask_conical   | "Flood the tray with developer"
   stop         | "Stop bath"    | "s"       | icons.snowflake       | "Freeze the whole print"
@@ -38,6 +39,7 @@ fn Control.command(self, status: Status) -> Command {
     :dropper => :choose(:dropper)
     :keep_rocking => :keep_rocking(not status.keeps_rocking)
     :dye => :show_dye(not status.shows_dye)
+    :pour_off => :pour_off
     :expose => :switch_enlarger
     :develop => :flood(:developer)
     :stop => :flood(:stop_bath)
@@ -50,6 +52,7 @@ fn Control.is_enabled(self, status: Status) -> Bool {
     :leaf | :key | :shuffle | :clear | :arrange | :pen | :expose => status.stage is :dry
     :stop => status.stage is :wet and status.flooding != :stop_bath
     :rock | :dropper | :keep_rocking | :dye => status.stage is not :dry
+    :pour_off => status.stage is :wet and status.flooding is none
     :develop => status.flooding is none
     :brush | :jug | :new_sheet => true
   }
@@ -104,6 +107,7 @@ pub view Toolbar() {
     } else {
       <Group label="Tools" controls={[Control.rock, :brush, :jug, :dropper]}/>
       <Group label="Switches" controls={[Control.keep_rocking, :dye]}/>
+      <Group label="Liquid" controls={[Control.pour_off]}/>
     }
   </footer>
 }
