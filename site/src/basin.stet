@@ -6,8 +6,8 @@ import ./cell { Cell, Silver }
 import ./currents { Currents }
 import ./trade { total }
 import ./tray {
-  Stream, Tray, all_follow, developer_in, gets_light, gets_stream, all_poured_off, is_blank,
-  none_idle, none_stopped_without_stop_bath, same_exposure,
+  Stream, Tray, all_follow, all_poured_off, developer_in, gets_light, gets_stream, is_blank,
+  loses_no_liquid, none_idle, none_stopped_without_stop_bath, same_exposure,
 }
 
 pub const steps_per_second = 60
@@ -24,6 +24,7 @@ pub type Basin { pub readonly tray: Tray, pub readonly currents: Currents, steps
     @tray.grid.width == old @tray.grid.width and @tray.grid.height == old @tray.grid.height
   }
   claim every method except [expose] { same_exposure((old self).cells(), @cells()) }
+  claim every method except [pour_off] { loses_no_liquid((old self).cells(), @cells()) }
   claim every method except [pour, pour_off] {
     developer_in(@cells()) == developer_in((old self).cells())
       and total(@cells(), :stop) == total((old self).cells(), :stop)

@@ -120,6 +120,21 @@ test "Develop and the brush bring developer to a drained tray, and a new sheet i
   expect captions(tab) == ["Still 4 s"]
 }
 
+test "Spent developer still equals Darkened silver when some of it has been poured off" {
+  set_time_limit(20m)
+  tab = open_darkroom()
+  expose(tab)
+
+  // A brush scrubs spent developer out of the film, where it can be poured off.
+  for _ in 0..2 {
+    paint(tab)
+    before = fresh(tab) + units(tab, "Darkened silver")
+    tab.press("p")
+    expect fresh(tab) + units(tab, "Darkened silver") < before
+    expect units(tab, "Spent developer") == units(tab, "Darkened silver") > 0
+  }
+}
+
 fn expect_refusal(tab: BrowserTab) {
   expect not tab.is_visible("Pour off") or tab.is_disabled("Pour off")
   tab.press("p")

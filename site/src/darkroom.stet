@@ -17,6 +17,7 @@ import ./prints { Finished }
 import ./readings
 import ./status { Status }
 import ./tally { RowTally, Tally }
+import ./tray { all_poured_off }
 import ./tutor { Tutor }
 import ./world { Command, Loss, World }
 
@@ -172,9 +173,13 @@ fn recover() -> World? {
 }
 
 fn pass_on(edit world: World, order: Order, maker: Maker) {
-  // Without leave, no command takes away a wet sheet that has had light.
+  // Without leave, no command takes away a wet sheet that has had light. Pour off only takes the
+  // liquid that stands over it.
   claim if not order.may_discard and old (world.stage is :wet and world.enlarger.percent() > 0) {
-    world.sheet_number == old world.sheet_number and identical(world.basin, old world.basin)
+    world.sheet_number == old world.sheet_number
+      and (identical(world.basin, old world.basin)
+        or (order.command is :pour_off
+          and all_poured_off((old world).basin.cells(), world.basin.cells())))
   }
 
   // Nor does one wipe away a drawing. It's left as it was, or the pen adds to it.

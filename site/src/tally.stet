@@ -5,15 +5,16 @@ import graphics { Grid }
 import ./cell { Cell, film_volume }
 import ./layout { columns, is_on_paper, rows }
 import ./readings { percent_of }
+import ./tray { Gone, most_spent }
 
 part tally_proof
 
-// The GPU adds up each row, which fits in 32 bits, and the page adds up the rows.
+// The GPU adds up each row, whose cells fit in 32 bits, and the page adds up the rows.
 // `stopped` counts cells of the paper. `fresh` and `spent` are what's in the tray.
 pub data RowTally {
   fresh: i32 = 0,
   spent: i32 = 0,
-  spent_poured_off: i32 = 0,
+  spent_poured_off: Int = 0,
   silver: i32 = 0,
   light: i32 = 0,
   stopped: i32 = 0,
@@ -30,7 +31,7 @@ pub data Tally {
   pour_offs: Int = 0,
 }
 
-pub fn count_rows(cells: Grid<Cell>, spent_poured_off: Grid<i32>) -> gpu.Buffer<RowTally> {
+pub fn count_rows(cells: Grid<Cell>, spent_poured_off: Grid<Gone>) -> gpu.Buffer<RowTally> {
   claim is_count_of(result.items(), cells)
   claim every y, row in result.items() {
     row.spent_poured_off == sum_of_row(spent_poured_off, y, columns)
@@ -39,7 +40,7 @@ pub fn count_rows(cells: Grid<Cell>, spent_poured_off: Grid<i32>) -> gpu.Buffer<
   gpu.Buffer.filled_by(rows, y => count_row(cells, spent_poured_off, y))
 }
 
-inline fn count_row(cells: Grid<Cell>, spent_poured_off: Grid<i32>, y: Int) -> RowTally {
+inline fn count_row(cells: Grid<Cell>, spent_poured_off: Grid<Gone>, y: Int) -> RowTally {
   claim counts_row(result, cells, y, columns)
   claim result.spent_poured_off == sum_of_row(spent_poured_off, y, columns)
 
@@ -47,6 +48,7 @@ inline fn count_row(cells: Grid<Cell>, spent_poured_off: Grid<i32>, y: Int) -> R
   for x in 0..columns {
     invariant counts_row(row, cells, y, x)
     invariant row.spent_poured_off == sum_of_row(spent_poured_off, y, x)
+    invariant 0 <= row.spent_poured_off <= x * most_spent
 
     cell = cells.at(x, y)
     row.fresh += cell.fresh()
@@ -73,7 +75,7 @@ spec fn counts_row(row: RowTally, cells: Grid<Cell>, y: Int, width: Size) -> Boo
     and row.stopped == stopped_in_row(cells, y, width)
 }
 
-spec fn sum_of_row(amounts: Grid<i32>, y: Int, width: Size) -> Int {
+spec fn sum_of_row(amounts: Grid<Gone>, y: Int, width: Size) -> Int {
   range_list(0, width).sum(x => amounts.at(x, y))
 }
 

@@ -1,6 +1,6 @@
 import ./cell { capacity, full_exposure }
 
-fn count(cells: Grid<Cell>, poured_off: i32 = 0) -> Tally {
+fn count(cells: Grid<Cell>, poured_off: Gone = 0) -> Tally {
   add_up(count_rows(cells, Grid.filled(columns, rows, poured_off)).items())
 }
 

@@ -7,13 +7,16 @@ import ./cell {
 }
 import ./trade { Current, Liquid, held, spreads_next_door, total, trade }
 
+// However often a tray is poured off, no more developer can be spent than the largest has silver.
+pub const most_spent = 16384 * 16384 * full_exposure
+pub type Gone = Int where 0 <= it <= most_spent
+
 // Each round of trades works out the new cells from the old, so the two grids take turns.
-// `spent_poured_off` is the spent developer that has left the tray from each cell. It comes to no
-// more than the paper's silver, which fits in 32 bits.
+// `spent_poured_off` is the spent developer that has left the tray from each cell.
 pub type Tray {
   pub readonly grid: Grid<Cell>,
   spare: Grid<Cell>,
-  pub readonly spent_poured_off: Grid<i32>,
+  pub readonly spent_poured_off: Grid<Gone>,
 }
   where grid.width == spare.width == spent_poured_off.width
     and grid.height == spare.height == spent_poured_off.height
@@ -40,6 +43,10 @@ pub type Tray {
   claim every method except [pour, pour_off] {
     total(@grid.cells.items(), :stop) == total((old self).grid.cells.items(), :stop)
   }
+  // Only pouring off takes liquid out.
+  claim every method except [pour_off] {
+    loses_no_liquid((old self).grid.cells.items(), @grid.cells.items())
+  }
   // Only light changes how dark a cell may get.
   claim every method except [expose] {
     same_exposure((old self).grid.cells.items(), @grid.cells.items())
@@ -61,6 +68,11 @@ pub spec fn developer_in(cells: [Cell]) -> Int { total(cells, :fresh) + silver_i
 pub spec fn Tray.is_balanced(self) -> Bool {
   total(@grid.cells.items(), :spent) + @spent_poured_off.cells.items().sum(amount => amount)
     == silver_in(@grid.cells.items())
+}
+
+pub spec fn loses_no_liquid(before: [Cell], after: [Cell]) -> Bool {
+  total(after, :fresh) + total(after, :spent) >= total(before, :fresh) + total(before, :spent)
+    and total(after, :stop) >= total(before, :stop)
 }
 
 pub spec fn all_follow(before: [Cell], after: [Cell]) -> Bool {
@@ -95,7 +107,7 @@ pub fn Tray.new(width: Extent, height: Extent) -> Tray {
   claim is_blank(result.grid.cells.items())
 
   dry = Grid.filled(width, height, Cell())
-  Tray { grid: dry, spare: dry, spent_poured_off: Grid.filled(width, height, i32(0)) }
+  Tray { grid: dry, spare: dry, spent_poured_off: Grid.filled(width, height, Gone(0)) }
 }
 
 // Each cell gets just the light that falls on it, and none is stopped by it.
@@ -157,8 +169,15 @@ pub spec fn all_poured_off(before: [Cell], after: [Cell]) -> Bool {
 pub fn Tray.pour_off(edit self) {
   claim all_poured_off((old self).grid.cells.items(), @grid.cells.items())
 
+  spec cells = (old self).grid.cells.items()
+  spec gone = (old self).spent_poured_off.cells.items()
+  proof if (old self).is_balanced() { spent_is_bounded(cells, gone) }
+
   @spent_poured_off.update((x, y, edit amount) => { amount += @grid.at(x, y).bath.spent })
   @grid.update((_, _, edit cell) => cell.pour_off())
+  proof if (old self).is_balanced() {
+    spent_is_moved(cells, @grid.cells.items(), gone, @spent_poured_off.cells.items())
+  }
 }
 
 pub fn Tray.flow(edit self, currents: Grid<Current>) {
@@ -210,4 +229,27 @@ proof fn cell_by_cell(before: [Cell], after: [Cell], kind: Liquid, sign: Int) {
 
   claim total(after, kind) + sign * silver_in(after)
     == total(before, kind) + sign * silver_in(before)
+}
+
+// If the spent developer that leaves each cell is counted as gone, then so is the whole tray's.
+proof fn spent_is_moved(before: [Cell], after: [Cell], gone_before: [Gone], gone_after: [Gone]) {
+  require before.size == after.size == gone_before.size == gone_after.size
+  require every at, cell in after {
+    held(cell, :spent) + gone_after[at] == held(before[at], :spent) + gone_before[at]
+  }
+
+  claim total(after, :spent) + gone_after.sum(amount => amount)
+    == total(before, :spent) + gone_before.sum(amount => amount)
+
+  if after.size > 0 {
+    last = after.size - 1
+    spent_is_moved(before[..last], after[..last], gone_before[..last], gone_after[..last])
+  }
+}
+
+// No one cell accounts for more spent developer than the whole tray has silver.
+proof fn spent_is_bounded(cells: [Cell], gone: [Gone]) {
+  require cells.size == gone.size <= 16384 * 16384
+  require total(cells, :spent) + gone.sum(amount => amount) == silver_in(cells)
+  claim every at, cell in cells { gone[at] + cell.bath.spent <= most_spent }
 }

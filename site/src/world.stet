@@ -18,8 +18,8 @@ import ./sheet { Sheet }
 import ./tally { RowTally, Tally }
 import ./trade { total }
 import ./tray {
-  all_follow, all_poured_off, developer_in, is_blank, none_idle, none_stopped_without_stop_bath,
-  same_exposure,
+  all_follow, all_poured_off, developer_in, is_blank, loses_no_liquid, none_idle,
+  none_stopped_without_stop_bath, same_exposure,
 }
 
 // The paper is dry until the first liquid lands, and it can only be exposed while it's dry.
@@ -88,6 +88,13 @@ pub type World {
   claim every method {
     if (old self).basin.tray.is_balanced() { @basin.tray.is_balanced() }
   }
+  // While a sheet lies in the tray, only Pour off takes liquid out or leaves it drained. `obey`
+  // claims the same of its other commands.
+  claim every method except [obey, pour_off] {
+    if @sheet_number == old @sheet_number {
+      loses_no_liquid((old self).cells(), @cells()) and (old @is_drained or not @is_drained)
+    }
+  }
   // For as long as a sheet is in the tray, no cell fades and no stopped cell changes its shade.
   claim every method {
     if @sheet_number == old @sheet_number {
@@ -146,6 +153,9 @@ pub fn World.obey(edit self, command: Command) {
   } else {
     @sheet_number == old @sheet_number and (command is :pour_off or identical(@basin, old @basin))
   }
+
+  // No other command drains the tray or ends its being drained, but a new sheet isn't drained.
+  claim command is :pour_off or @is_drained == (old @is_drained and command is not :new_sheet)
 
   // Pour off leaves just the film, and touches nothing but the liquid. It works on a print that's
   // developing, except during a flood, and at any other time it does nothing.
@@ -324,6 +334,10 @@ pub fn World.step(edit self) {
   claim (old self).may_pour(:stop_bath)
     or total(@cells(), :stop) == total((old self).cells(), :stop)
 
+  // A tray stays drained unless developer is being poured, and never once any has landed.
+  claim if old @is_drained and not (old self).may_pour(:developer) { @is_drained }
+  claim if @is_drained { developer_in(@cells()) == developer_in((old self).cells()) }
+
   // A flood of stop bath never runs out by itself.
   claim if old @flood?.chemical == :stop_bath { @flood?.chemical == :stop_bath }
 
@@ -371,6 +385,8 @@ spec fn World.may_pour(self, chemical: Chemical) -> Bool {
 fn World.pour(edit self, pouring: Pouring) {
   claim @stage == old @stage or (old @stage is :dry and @stage is :wet)
   claim @flood == old @flood
+  claim if old @is_drained and pouring.spout.chemical is :stop_bath { @is_drained }
+  claim if @is_drained { developer_in(@cells()) == developer_in((old self).cells()) }
   claim none_stopped_without_stop_bath((old self).cells(), @cells())
   claim match pouring.spout.chemical {
     :developer => total(@cells(), :stop) == total((old self).cells(), :stop)
