@@ -341,6 +341,18 @@ pub fn World.step(edit self) {
   // A flood of stop bath never runs out by itself.
   claim if old @flood?.chemical == :stop_bath { @flood?.chemical == :stop_bath }
 
+  // Dry paper can wait for any time, and nothing in the world will know. Only the enlarger's light
+  // adds up, the lamps and tools fade in or out, and a brush in the air keeps up with the hand.
+  claim if old @is_waiting() {
+    (old @enlarger.is_on() or identical(@enlarger, old @enlarger)) and identical(self, World {
+      ..old self,
+      enlarger: @enlarger,
+      fades: @fades,
+      jug: @jug,
+      brush: Brush { ..old @brush, at: @brush.at, presence: @brush.presence },
+    })
+  }
+
   @steps += 1
   @enlarger.step()
   @brush.follow(@hand.at, @hand.tool is :brush, @hand.is_down)
@@ -373,6 +385,20 @@ pub fn World.step(edit self) {
       @basin.tray.grid,
     )
   }
+}
+
+// The paper is dry, and nothing is moving or about to be poured.
+spec fn World.is_waiting(self) -> Bool {
+  @stage is :dry
+    and @flood is none
+    and not @hand.is_down
+    and identical(@tilt, Vec2.zero())
+    and identical(@motion, Motion {})
+    and identical(@brush, Brush {
+      at: @brush.at,
+      heading: @brush.heading,
+      presence: @brush.presence,
+    })
 }
 
 spec fn World.may_pour(self, chemical: Chemical) -> Bool {
