@@ -13,8 +13,15 @@ import ./tray {
 pub const steps_per_second = 60
 pub const rounds_per_step = 4
 
+// An F32 would lose its fractions after hours, so this starts again every hour.
+pub fn seconds_in(steps: Size) -> F32 { F32(steps % (3600 * steps_per_second)) / steps_per_second }
+
 // The tray's rules hold here too, so nothing can get around them by swapping it for another.
-pub type Basin { pub readonly tray: Tray, pub readonly currents: Currents, steps: Size = 0 }
+pub type Basin {
+  pub readonly tray: Tray,
+  pub readonly currents: Currents,
+  pub readonly steps: Size = 0,
+}
   claim every method {
     if (old self).tray.is_balanced() { @tray.is_balanced() }
   }

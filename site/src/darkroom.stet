@@ -7,7 +7,7 @@ import shading { Camera2d, Vec2, vec2 }
 import widgets/dialog
 import widgets/toasts
 import ./backup
-import ./basin { steps_per_second }
+import ./basin { seconds_in, steps_per_second }
 import ./device
 import ./drawing
 import ./layout { Area }
@@ -122,6 +122,7 @@ task play {
   run while device.has_gpu == true and @screen is some(canvas)
 
   var world = recover() else World(Random.below(1_000_000))
+  var steps: Size = 0
   var last_frame = await Window.next_frame(), unspent = step_milliseconds / 4.0
   loop {
     // A print that's finished in this frame belongs to whoever had the darkroom in the last.
@@ -138,6 +139,7 @@ task play {
       }
 
       world.step()
+      steps += 1
       unspent -= step_milliseconds
     }
 
@@ -150,6 +152,7 @@ task play {
     graphics.resize_to_display(canvas)
     drawing.draw(
       world,
+      seconds_in(steps),
       canvas,
       camera_of(vec2(F32(canvas.client_width), F32(canvas.client_height))),
     )

@@ -72,6 +72,10 @@ test "the table tells a still print from a rocked one, and starved silver from t
     expect world.tally.percent_developed() == developed
   }
 
+  // Rocking has to leave the print evenly black.
+  expect figures(rocked).0 >= 97 and figures(rocked).1 >= 94
+  expect figures(still) == (50, 33, 97)
+
   for (x, y, in_still, in_rocked) in [(200, 85, 34, 97), (36, 131, 67, 99)] {
     expect reading(still, x, y).0 == 100 and is_near(reading(still, x, y).1, in_still)
     expect reading(rocked, x, y).0 == 100 and is_near(reading(rocked, x, y).1, in_rocked)

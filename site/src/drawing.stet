@@ -12,7 +12,8 @@ import ./world { World }
 
 const ink_color: Rgb = rgb(0.01, 0.025, 0.14)
 
-pub fn draw(world: World, canvas: HTMLCanvasElement, camera: Camera2d) {
+// `time` is in seconds, and only moves the ripples and the jug's stream.
+pub fn draw(world: World, time: F32, canvas: HTMLCanvasElement, camera: Camera2d) {
   var frame = Frame.new(canvas)
   lighting = Lighting {
     enlarger: world.fades.enlarger,
@@ -24,7 +25,7 @@ pub fn draw(world: World, canvas: HTMLCanvasElement, camera: Camera2d) {
   scene = Scene {
     lighting,
     tilt: world.tilt,
-    surface: liquid.render_surface(edit frame, world.basin, world.seconds()),
+    surface: liquid.render_surface(edit frame, world.basin, time),
     film: film.render(edit frame, world.basin.tray),
   }
 
@@ -37,7 +38,7 @@ pub fn draw(world: World, canvas: HTMLCanvasElement, camera: Camera2d) {
       draw_things(edit pass, world, lighting)
     }
 
-    draw_tools(edit pass, world, lighting)
+    draw_tools(edit pass, world, time, lighting)
   })
 }
 
@@ -74,8 +75,7 @@ fn draw_ink(edit pass: RenderPass, world: World, lighting: Lighting) {
   )
 }
 
-fn draw_tools(edit pass: RenderPass, world: World, lighting: Lighting) {
-  time = world.seconds()
+fn draw_tools(edit pass: RenderPass, world: World, time: F32, lighting: Lighting) {
   if world.brush.presence > 0.01 {
     pass.draw_quads(
       gpu.Buffer.of([world.brush]),

@@ -14,7 +14,13 @@ pub table Treatment | label: Str {
 // A treatment goes by these, since a hand that's down but doesn't move stirs nothing.
 pub data Motion { swing: F32 = 0, sweep: F32 = 0 }
 
+pub spec fn Motion.is_calm(self) -> Bool { identical(self, Motion {}) }
+
 pub fn Motion.follow(edit self, change_of_tilt: Vec2, brush: Brush) {
+  claim if old @is_calm() and change_of_tilt == Vec2.zero() and brush.velocity == Vec2.zero() {
+    @is_calm()
+  }
+
   // The liquid sloshes for a second or two after the tray has been tipped.
   @swing = @swing * 0.985 + change_of_tilt.length()
   @sweep = @sweep * 0.9 + if brush.reaches_paper() { brush.velocity.length() } else { 0 }

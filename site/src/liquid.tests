@@ -2,6 +2,7 @@ import graphics { Grid }
 import math { tau }
 import shading { gray }
 import test_tabs { BrowserTab, wait }
+import ./basin { seconds_in }
 import ./helpers { look, open_darkroom, shade }
 import ./layout { is_on_paper }
 import ./tally
@@ -45,7 +46,7 @@ fn count_on_paper(is_counted: fn(Int, Int) -> Bool) -> Int {
 // The paper has 42,240 cells. The edge of a glint or of a steep wave is sharp, so a few may stand
 // out.
 fn World.expect_ripples_and_no_mesh(self) {
-  seen = seen_through(@basin, @seconds())
+  seen = seen_through(@basin, seconds_in(@basin.steps))
   expect count_on_paper((x, y) => hatching(seen, x, y) > 0.01) < 200
   expect count_on_paper((x, y) => (seen.at(x, y) - seen.at(x + 6, y + 6)).abs() > 0.03) > 10_000
 }

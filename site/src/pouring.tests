@@ -149,7 +149,7 @@ test "a print that's rocked while it's stopped has the pixels that it always had
   world.pour_jug()
   world.run(150)
   world.finish()
-  expect world.stage is :finished and world.print_checksum() == 2_544_595_687
+  expect world.stage is :finished and world.print_checksum() == 2_476_671_270
 }
 
 test "a print that's painted, topped up and dripped on has the pixels that it always had" {

@@ -5,7 +5,8 @@ import ./layout { tray_center, tray_size }
 // The tray dips toward the place where it's pressed.
 pub fn pressed_at(place: Vec2) -> Vec2 { limited((place - tray_center) / (tray_size * 0.3)) }
 
-// Rocks along both sides of the tray, each in time with the liquid's own slosh.
+// Rocks along both sides of the tray, each in time with the liquid's own slosh. It starts from
+// level.
 pub fn steady(seconds: F32) -> Vec2 {
   limited(vec2(sin(seconds * 1.35), sin(seconds * 1.75)) * 0.9)
 }

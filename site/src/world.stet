@@ -2,7 +2,7 @@
 import gpu
 import shading { Vec2, mix }
 import ./arrangement { Arrangement }
-import ./basin { Basin, steps_per_second }
+import ./basin { Basin, seconds_in }
 import ./brush { Brush }
 import ./bubbles { Bubble }
 import ./cell { Cell, Chemical }
@@ -48,6 +48,8 @@ pub type Command =
 // have been lifted off the paper.
 pub data Fades { enlarger: F32 = 0, room: F32 = 0, dye: F32 = 0, lifted: F32 = 0 }
 
+// It has no clock but its basin's, which only runs while this sheet is wet. `rocking_began` is what
+// that said when Keep rocking was last switched.
 pub type World {
   pub readonly stage: Stage = :dry,
   pub readonly arrangement: Arrangement,
@@ -57,6 +59,7 @@ pub type World {
   pub readonly bubbles: gpu.Buffer<Bubble>,
   pub readonly hand: Hand = Hand {},
   pub readonly keeps_rocking: Bool = false,
+  rocking_began: Size = 0,
   pub readonly shows_dye: Bool = false,
   pub readonly tilt: Vec2 = Vec2.zero(),
   pub readonly brush: Brush = Brush {},
@@ -69,7 +72,6 @@ pub type World {
   pub readonly tally: Tally = Tally {},
   pub readonly sheet_number: Int = 0,
   pub readonly fades: Fades = Fades {},
-  pub readonly steps: Size = 0,
 }
   // Paper only counts as dry while nothing has gone into the tray.
   claim every method {
@@ -201,7 +203,7 @@ pub fn World.obey(edit self, command: Command) {
     :switch_enlarger => @switch_enlarger()
     :flood(chemical) => @start_flood(chemical)
     :pour_off => @pour_off()
-    :keep_rocking(is_on) => @keeps_rocking = is_on
+    :keep_rocking(is_on) => (@keeps_rocking, @rocking_began) = (is_on, @basin.steps)
     :show_dye(is_on) => @shows_dye = is_on
     :new_sheet => @start_new_sheet()
     :counted(sheet_number, tally) => @note(sheet_number, tally)
@@ -302,7 +304,7 @@ fn World.start_new_sheet(edit self) {
   @sheet_number += 1
   @flood = none
   (@is_drained, @pour_offs) = (false, 0)
-  @keeps_rocking = false
+  (@keeps_rocking, @rocking_began) = (false, 0)
   @stage = :dry
   @choose(:arrange)
 }
@@ -353,7 +355,6 @@ pub fn World.step(edit self) {
     })
   }
 
-  @steps += 1
   @enlarger.step()
   @brush.follow(@hand.at, @hand.tool is :brush, @hand.is_down)
   tilt = @tilt.mix(@wanted_tilt(), 0.12)
@@ -423,13 +424,10 @@ fn World.pour(edit self, pouring: Pouring) {
   if @stage is :dry { @wet_the_paper() }
   @basin.pour(stream)
   if stream.chemical is :developer { @is_drained = false }
-  if @steps % pouring.spout.steps_per_bubble == 0 {
-    bubbles.churn(edit @bubbles, pouring.at, @steps)
+  if @basin.steps % pouring.spout.steps_per_bubble == 0 {
+    bubbles.churn(edit @bubbles, pouring.at, @basin.steps)
   }
 }
-
-// An F32 would lose its fractions after hours, so this starts again every hour.
-pub fn World.seconds(self) -> F32 { F32(@steps % (3600 * steps_per_second)) / steps_per_second }
 
 pub fn World.count_rows(self) -> gpu.Buffer<RowTally> {
   tally.count_rows(@basin.tray.grid, @basin.tray.spent_poured_off)
@@ -442,7 +440,8 @@ pub fn World.treatment(self) -> Treatment {
 fn World.wanted_tilt(self) -> Vec2 {
   if @stage is :dry { return Vec2.zero() }
   if @hand.is_using(:rock) { return rocking.pressed_at(@hand.at) }
-  if @keeps_rocking { rocking.steady(@seconds()) } else { Vec2.zero() }
+  if not @keeps_rocking { return Vec2.zero() }
+  rocking.steady(seconds_in(@basin.steps - @rocking_began))
 }
 
 fn World.next_pouring(edit self) -> Pouring? {
