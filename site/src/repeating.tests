@@ -1,8 +1,11 @@
 // The same handling gives the same print, whatever came before it. Whole prints are compared on the
 // CPU, which is much quicker than a page's GPU in software.
 import crc { crc32 }
+import shading { Vec2, vec2 }
+import test_tabs { becomes_true, wait }
+import ./helpers { advice, captions, exposures, open_darkroom, units }
 import ./picture
-import ./readings { Readings, paper_in }
+import ./readings { Readings, Spot, paper_in }
 import ./tally
 import ./world { World }
 
@@ -60,4 +63,60 @@ test "Keep rocking gives the same print after any wait, and on the next sheet" {
 
   world.obey(:new_sheet)
   expect world.rocked_print(0, 0) == first
+}
+
+// Drags through 21 evenly spaced places, 50 milliseconds apart.
+fn World.stroke(edit self, from: Vec2, to: Vec2) {
+  @obey(:choose(:brush))
+  @obey(:press(from))
+  for k in 0..=20 {
+    @obey(:move(from.mix(to, F32(k) / 20)))
+    @run(3)
+  }
+
+  @obey(:release)
+}
+
+fn World.brushed_print(edit self) -> Finished {
+  @obey(:switch_enlarger)
+  @run(126)
+  @obey(:flood(:developer))
+  @run(6 * 60)
+  @count()
+  @stroke(vec2(40, 108), vec2(250, 108))
+  @run(60)
+  @finish()
+}
+
+test "a brush stroke gives the same print after a stroke on an earlier sheet" {
+  set_time_limit(15m)
+  var world = World(1)
+  first = world.brushed_print()
+  read = Readings.of_paper(paper_in(world.basin.tray.grid).items(), 100)
+  expect first.caption == "Still 6 s · Brushed 1 s" and first.pixels == 3_776_982_421
+  expect read.developed == 46 and read.open_paper() == (33, 87)
+  expect [74, 95].map(y => read.at(Spot.nearest(200, y)).silver) == [73, 44]
+
+  world = World(1)
+  world.stroke(vec2(190, 30), vec2(110, 190))
+  world.obey(:new_sheet)
+  expect world.brushed_print() == first
+}
+
+test "a sheet that's never rocked is still, however soon it follows one that was" with test_tabs {
+  set_time_limit(30m)
+  tab = open_darkroom()
+  for (key, time) in [("d", 500ms), ("r", 4s), ("n", 250ms), ("e", 500ms), ("d", 50ms)] {
+    tab.press(key)
+    wait(time)
+  }
+
+  expect advice(tab).starts_with("The developer is soaking in.")
+  wait(4950ms)
+  tab.press("s")
+  expect becomes_true(10s, () => not captions(tab).is_empty())
+  expect captions(tab) == ["Still 5 s"] and exposures(tab) == ["Exposure 25%"]
+
+  // This is what those steps give on a visit's first sheet.
+  expect units(tab, "Darkened silver") == 36_906_676
 }
