@@ -1,13 +1,16 @@
 // The same handling gives the same print, whatever came before it. Whole prints are compared on the
 // CPU, which is much quicker than a page's GPU in software.
 import crc { crc32 }
+import random
 import shading { Vec2, vec2 }
 import test_tabs { becomes_true, wait }
+import ./hand { Tool }
 import ./helpers { advice, captions, exposures, open_darkroom, units }
 import ./picture
 import ./readings { Readings, Spot, paper_in }
+import ./status { Status }
 import ./tally
-import ./world { World }
+import ./world { Command, World }
 
 fn World.run(edit self, steps: Int) {
   for _ in 0..steps { @step() }
@@ -119,4 +122,70 @@ test "a sheet that's never rocked is still, however soon it follows one that was
 
   // This is what those steps give on a visit's first sheet.
   expect units(tab, "Darkened silver") == 36_906_676
+}
+
+// ## Any handling, after any sheet
+
+// Every tool for wet paper is dragged somewhere and every switch is used, in some order. The last
+// of them isn't let go.
+fn any_handling(edit dice: random.Rng) -> List<Command> {
+  var gestures: List<List<Command>> = [
+    [:keep_rocking(true)],
+    [:keep_rocking(dice.below(2) == 0)],
+    [:pour_off],
+    [:switch_enlarger],
+  ]
+  for tool in [Tool.rock, :brush, :brush, :jug, :dropper] {
+    (from, to) = (any_place(edit dice), any_place(edit dice))
+    gestures.push([:choose(tool), :press(from), :move(to)])
+  }
+
+  dice.shuffle(edit gestures)
+  var commands: List<Command> = [:switch_enlarger]
+  for gesture in gestures { commands.extend(gesture) }
+  commands.insert(1 + dice.below(commands.size), :flood(:developer))
+  commands
+}
+
+fn any_place(edit dice: random.Rng) -> Vec2 { vec2(F32(dice.below(288)), F32(dice.below(216))) }
+
+// Returns what the page would have said after each command.
+fn World.handle(edit self, commands: [Command]) -> List<Status> {
+  var said = List<Status>()
+  for command in commands {
+    @obey(command)
+    @run(2)
+    @count()
+    said.push(Status.of_world(self))
+  }
+
+  said
+}
+
+test "any handling gives what it gives on a first sheet, after any other sheet and any wait" {
+  set_time_limit(30m)
+  var dice = random.new(each(0..6)), first = World(1), later = World(1)
+  _ = later.handle(any_handling(edit dice))
+  later.obey(:new_sheet)
+  later.run(each(0, 77))
+
+  handling = any_handling(edit dice)
+  expect later.handle(handling) == first.handle(handling)
+  expect later.handling == first.handling and first.tally.silver > 0
+  has_same_cells = later.basin.tray.grid.cells.items() == first.basin.tray.grid.cells.items()
+  expect has_same_cells
+}
+
+test "a new sheet is counted as soon as it's wet, however lately the last one was" with test_tabs {
+  set_time_limit(10m)
+  tab = open_darkroom()
+  var counts = List<Int>()
+  for _ in 0..2 {
+    tab.press("d")
+    wait(50ms)
+    counts.push(units(tab, "Fresh developer"))
+    tab.press("n")
+  }
+
+  expect counts[1] == counts[0] > 0
 }

@@ -156,6 +156,25 @@ pub fn World.obey(edit self, command: Command) {
     @sheet_number == old @sheet_number and (command is :pour_off or identical(@basin, old @basin))
   }
 
+  // Only the things, the drawing and Dye carry over to a new sheet, along with the hand's place and
+  // what's fading from sight. Its paper, basin and bubbles are newly made, and all the rest is as
+  // it is in a new world.
+  claim if command is :new_sheet {
+    @is_waiting() and identical(self, World {
+      arrangement: @arrangement,
+      sheet: @sheet,
+      enlarger: Enlarger(),
+      basin: @basin,
+      bubbles: @bubbles,
+      hand: Hand { at: old @hand.at },
+      shows_dye: old @shows_dye,
+      jug: @jug,
+      handling: Handling(),
+      sheet_number: @sheet_number,
+      fades: @fades,
+    })
+  }
+
   // No other command drains the tray or ends its being drained, but a new sheet isn't drained.
   claim command is :pour_off or @is_drained == (old @is_drained and command is not :new_sheet)
 
