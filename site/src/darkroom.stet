@@ -206,6 +206,8 @@ fn pass_on(edit world: World, order: Order, maker: Maker) {
     toasts.show("The paper is full. Drag something off it to make room.")
   }
 
+  // A new sheet's first count mustn't wait for the last one's.
+  if order.command is :new_sheet { report.stop() }
   was_wet = world.stage is :wet
   world.obey(order.command)
   if was_wet and world.stage is :finished { prints.collect(finished_sheet(world), maker) }

@@ -324,6 +324,7 @@ fn World.start_new_sheet(edit self) {
   @flood = none
   (@is_drained, @pour_offs) = (false, 0)
   (@keeps_rocking, @rocking_began) = (false, 0)
+  (@tilt, @brush, @motion) = (Vec2.zero(), Brush {}, Motion {})
   @stage = :dry
   @choose(:arrange)
 }
