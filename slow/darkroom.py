@@ -63,24 +63,44 @@ class Tab:
     def call(self, method, **params):
         command = {"id": 1, "method": method, "params": params, **self.session}
         os.write(self.commands, json.dumps(command).encode() + b"\0")
+        return self.hear(lambda message: "id" in message).get("result", {})
+
+    def hear(self, is_wanted):
+        """Waits for an answer or an event from Chromium, and drops any others that come first."""
         while True:
             while b"\0" not in self.unread:
                 more = os.read(self.answers, 1 << 16)
                 assert more, "Chromium has gone"
                 self.unread += more
             text, self.unread = self.unread.split(b"\0", 1)
-            if "id" in (answer := json.loads(text)):
-                return answer.get("result", {})
+            if is_wanted(message := json.loads(text)):
+                return message
 
     def run(self, script):
-        return self.call("Runtime.evaluate", expression=script).get("result", {}).get("value")
+        answer = self.call("Runtime.evaluate", expression=script, awaitPromise=True, returnByValue=True)
+        return answer.get("result", {}).get("value")
+
+    def crash_gpu(self):
+        """Ends the GPU's whole process, which takes more with it than a WebGPU device."""
+        session, self.session = self.session, {}
+        self.call("Browser.crashGpuProcess")
+        self.session = session
+
+    def resize(self, width, height):
+        self.call("Emulation.setDeviceMetricsOverride", width=width, height=height, deviceScaleFactor=1, mobile=False)
 
     def click(self, *labels):
         """All of the clicks come between the same two frames."""
         self.run(";".join(f"document.querySelector('[aria-label=\"{each}\"]').click()" for each in labels))
 
-    def expect(self, what, condition):
-        deadline = time.time() + 180
+    def press(self, words):
+        """Presses the last button that has these words on it, once there's one."""
+        button = f"[...document.querySelectorAll('button')].findLast(each => each.textContent.includes('{words}'))"
+        self.expect(f"{words} was offered", f"!!{button}")
+        self.run(f"{button}.click()")
+
+    def expect(self, what, condition, seconds=180):
+        deadline = time.time() + seconds
         while not self.run(condition):
             assert time.time() < deadline, f"It never happened that {what}."
             time.sleep(0.5)
@@ -88,6 +108,10 @@ class Tab:
     def take_over(self):
         self.expect("the tutor began", "document.querySelector('header p').textContent.includes('enlarger')")
         self.click("New sheet")
+
+    def new_sheet(self):
+        self.click("New sheet")
+        self.expect("the paper was dry", f"{FRESH} == '0'")
 
     def finish_a_print(self):
         self.click("Develop")

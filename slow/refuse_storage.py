@@ -11,9 +11,7 @@ REFUSE = "IDBDatabase.prototype.transaction = () => { throw new DOMException('No
 def take_down(tab):
     tab.run("document.querySelector('.print').click()")
     for label in ["Take down", "Take it down"]:
-        button = f"[...document.querySelectorAll('dialog button')].find(each => each.textContent == '{label}')"
-        tab.expect(f"{label} was offered", f"!!{button}")
-        tab.run(f"{button}.click()")
+        tab.press(label)
 
 
 def expect_notice(tab, words):

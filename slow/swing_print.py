@@ -26,6 +26,6 @@ with open_page() as tab:
     tab.finish_a_print()
     tab.expect("the print hung", f"{PRINTS} == 1")
     for width, height in [(390, 760), (1280, 800), (1920, 1080), (1440, 2560)]:
-        tab.call("Emulation.setDeviceMetricsOverride", width=width, height=height, deviceScaleFactor=1, mobile=False)
+        tab.resize(width, height)
         overhang = tab.run(OVERHANG)
         assert overhang <= 0, f"At {width} by {height}, the print swings {overhang:.0f} pixels out of its place."
