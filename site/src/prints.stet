@@ -117,7 +117,9 @@ fn png_of(colors: [u32]) -> List<u8>? {
   var bytes = List<u8>()
   for pixel in colors { bytes.put_le32(pixel) }
   picture = OffscreenCanvas(print_width, print_height)
-  pen = try picture.get_context("2d")
+
+  // This keeps the canvas off the GPU, where a crash would wipe it without a word.
+  pen = try picture.get_context("2d", will_read_frequently: true)
   pen.put_image_data(ImageData(Uint8ClampedArray(bytes), print_width), 0, 0)
   blob = await picture.convert_to_blob(type: "image/png") catch _ { return none }
   await Files.read_bytes(File([blob], "print.png"))
@@ -154,7 +156,13 @@ pub fn save(print: Print) {
   Files.download(File([print.picture.png], "photogram-{print.number}.png", type: "image/png"))
 }
 
-pub action paint(canvas: HTMLCanvasElement, print: Print) {
+// A crash of the browser's graphics wipes its canvases, and it says when each can be used again.
+pub fn keep_painted(canvas: HTMLCanvasElement, print: Print) {
+  canvas.on_contextrestored(_ => paint(canvas, print))
+  paint(canvas, print)
+}
+
+action paint(canvas: HTMLCanvasElement, print: Print) {
   overlap if running
 
   pen = canvas.get_context("2d") else return
@@ -181,7 +189,7 @@ pub view DryingLine() {
         <canvas
           width={print_width / 3}
           height={print_height / 3}
-          on.mount={paint(element, print)}
+          on.mount={keep_painted(element, print)}
         ></canvas>
         <small class="caption">{print.caption}</small>
         <small class="exposure" id="exposure-{print.number}">{exposure_of(print)}</small>

@@ -143,7 +143,7 @@ pub view Viewer(print: Print, edit zoom: Zoom, edit spot: Spot, track: Track, ..
         style.left="{left}%"
         style.top="{top}%"
         style.width="{@zoom.scale * 100.0}%"
-        on.mount={prints.paint(element, print)}
+        on.mount={prints.keep_painted(element, print)}
       ></canvas>
     </div>
     <Marks spot={@spot} track={track} zoom={@zoom}/>
