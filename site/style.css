@@ -133,7 +133,7 @@ dialog.light-table {
   --down: 1;
   --spare: 10.5rem;
   --width: min(100vw - 0.5rem, 110rem);
-  --picture: max(6rem, min((var(--width) - 3rem) / var(--across) - 2.2rem, (100dvh - var(--spare) - var(--for-fingers, 0rem)) / var(--down) * 240 / 176));
+  --picture: max(min(6rem, 96px), min((var(--width) - 3rem) / var(--across) - 2.2rem, (100dvh - var(--spare) - var(--for-fingers, 0rem)) / var(--down) * 240 / 176));
   width: var(--width);
   max-width: none;
   max-height: calc(100dvh - 0.5rem);
@@ -236,7 +236,7 @@ dialog.light-table.alone { --across: 1; }
 }
 
 /* A large window shows it all at once. A print that lies alone has the rest beside it. */
-@media (min-aspect-ratio: 1) and (min-width: 1000px) and (min-height: 660px) {
+@media (min-aspect-ratio: 1) and (min-width: max(1000px, 62.5em)) and (min-height: max(660px, 41.25em)) {
   dialog.light-table { --spare: 27rem; --width: min(100vw - 2rem, 110rem); padding: 0.7rem 0.9rem; }
   dialog.light-table[open] { grid-template: "header header" "glass glass" "labels labels" "readout graph" "notes notes" / 19rem minmax(0, 1fr); grid-template-rows: repeat(5, max-content); }
   dialog.light-table.alone { --spare: 18rem; }
@@ -247,10 +247,14 @@ dialog.light-table.alone { --across: 1; }
   .labels { grid-area: labels; }
   .readout { grid-area: readout; grid-auto-flow: row; align-content: space-evenly; gap: 0.4rem; }
   .readout p > :last-child { margin-inline-start: auto; }
-  .reading b { font-size: 1.6rem; }
   .graph { grid-area: graph; }
   .notes { grid-area: notes; }
   .alone .notes { display: grid; align-content: start; gap: 0.5rem; padding: 0.2rem; }
+}
+
+/* This goes by pixels alone, so that a larger font never makes the readings smaller. */
+@media (min-aspect-ratio: 1) and (min-width: 1000px) and (min-height: 660px) {
+  .reading b { font-size: 1.6rem; }
 }
 
 /* Buttons are taller on a touch screen. */
@@ -266,4 +270,111 @@ dialog.light-table.alone { --across: 1; }
 @media (max-width: 370px) {
   .light-table h2 { display: none; }
   .light-table .zoomable-buttons { flex: 1; }
+}
+
+/* A larger font. This query holds just when the browser's font is above 16 pixels, and the ems within it measure the window by that font. No rule here sizes any words, so they all grow with the font, while the gaps don't. slow/large_fonts.py checks it. */
+
+@media (width < calc((1em - 16px) * 100000)) {
+  /* The advice and the tools keep their heights as their words change, or the tray would move under the hand. */
+  main {
+    --advice: 2.8rem;
+    --panel-width: min(clamp(15rem, 24vw, 24rem), max(260px, 32vw));
+    grid-template-rows: min(var(--advice), 27vh) minmax(0, 1fr) auto;
+    grid-template-columns: minmax(0, 1fr) var(--panel-width);
+    gap: 5px 20px;
+    padding: 10px 20px 12px;
+  }
+
+  main > header { align-content: safe center; overflow: hidden auto; scrollbar-width: thin; pointer-events: auto; }
+  main > footer { gap: 5px; }
+  aside { gap: 16px; }
+  .steps { gap: 6px; }
+  .steps .control { padding-inline: 0; }
+  .ledger div { flex-wrap: wrap; gap: 0 0.5rem; }
+  .ledger dd { margin-inline-start: auto; }
+  .prints { grid-template-columns: repeat(2, minmax(0, 1fr)); }
+  .print { padding-inline: 6px; }
+  .dye-key { flex-wrap: wrap; justify-content: center; gap: 0 8px; padding-inline: 6px; }
+  .dye-key, #stage p { line-height: 1.2; }
+  .toasts { width: min(var(--panel-width), 90vw); }
+
+  /* Names go under their icons, and then the whole panel scrolls. */
+  @media (max-width: 64em) {
+    .group { flex: auto; max-width: none; }
+    .group:has(> :only-child) { flex-grow: 0.3; }
+    .group .control { flex: auto; flex-direction: column; gap: 2px; height: auto; min-height: 44px; padding: 4px 2px; line-height: 1.2; }
+  }
+
+  @media (max-width: 48em) {
+    .steps .control { flex-direction: column; gap: 0; height: auto; padding: 4px 0; line-height: 1.2; }
+  }
+
+  @media (max-width: 50em), (max-height: 37.5em) {
+    aside { overflow-y: auto; scrollbar-width: thin; }
+    .prints { flex: none; }
+  }
+
+  /* The tools run under the side panel too, and a notice stays above them. */
+  @media (max-width: 45em) {
+    main { grid-template-areas: "header aside" "stage aside" "footer footer"; }
+    .toasts { margin-bottom: 3rem; }
+  }
+
+  /* The advice takes more lines, and scrolls if it can't have them. */
+  @media (max-width: 42em) { main { --advice: 4.1rem; } }
+
+  @media (max-width: 31em) {
+    main { --advice: 5.4rem; }
+    .dye-key li { flex-direction: column-reverse; gap: 0; }
+    .dye-key span { width: 100%; height: 6px; }
+  }
+
+  /* In a narrow window, the tray shrinks to leave the panel room for a print. `--tools` and `--print` are about as high as those are. */
+  @media (max-aspect-ratio: 1), (max-width: 560px) {
+    main {
+      --advice: 3.6rem;
+      --tools: 3rem;
+      --print: calc(25vw + 8rem);
+      --panel-width: 15rem;
+      grid-template:
+        "header" min(var(--advice), 17vh)
+        "stage" clamp(max(80px, 21vh), 100vh - var(--advice) - var(--tools) - var(--print), min(78vw, 52vh))
+        "footer" auto
+        "aside" minmax(0, 1fr)
+        / minmax(0, 1fr);
+      padding: 6px 10px;
+    }
+
+    aside { gap: 10px; padding-top: 0; }
+    .prints { grid-template-columns: repeat(3, minmax(0, 1fr)); }
+    .toasts { margin-bottom: 0; }
+
+    @media (max-width: 21em) {
+      main { --tools: 5.5rem; --print: calc(37vw + 7rem); }
+      main > footer { flex-wrap: wrap; }
+      main > footer .group:first-child { flex-basis: 100%; }
+      .steps { grid-template-columns: 1fr 1fr; }
+      .prints { grid-template-columns: repeat(2, minmax(0, 1fr)); }
+    }
+
+    @media (max-width: 15em) { main { --advice: 4.7rem; } }
+    @media (max-height: 480px) { .prints { grid-template-columns: repeat(auto-fill, minmax(3.9rem, 1fr)); } }
+  }
+
+  /* Where the window is low, the buttons do without their icons. */
+  @media (max-height: 15em), (max-width: 21em) and (max-height: 28em) {
+    .steps .control, main > footer .group .control { min-height: 36px; }
+    .steps svg, main > footer svg { display: none; }
+  }
+
+  /* Questions and the light table wrap. */
+  dialog.confirm button { max-width: 100%; white-space: normal; }
+  dialog.light-table { padding: 8px 10px; }
+  .light-table > header { flex-wrap: wrap; justify-content: end; gap: 6px; }
+  .light-table h2 { min-width: max-content; }
+  .labels { grid-template-columns: repeat(auto-fit, minmax(min(100%, max(15rem, 100% / var(--across) - 1rem)), 1fr)); }
+  .label dl { flex-wrap: wrap; row-gap: 0.3rem; }
+  .choices img { width: 96px; }
+
+  @media (max-width: 35em) { .readout { grid-auto-flow: row; } }
 }
