@@ -414,7 +414,7 @@ spec fn World.is_waiting(self) -> Bool {
     and @flood is none
     and not @hand.is_down
     and identical(@tilt, Vec2.zero())
-    and identical(@motion, Motion {})
+    and @motion.is_calm()
     and identical(@brush, Brush {
       at: @brush.at,
       heading: @brush.heading,
